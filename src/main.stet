@@ -1,0 +1,29 @@
+// shifts --listen HOST:PORT
+//
+// Serves Shifts on the Nest, a silent card game for two, to line-by-line clients such as nc.
+
+import cli
+import net
+import tasks
+import server/listener
+import ./state { Shared }
+import ./talk
+
+data Options is cli.Cli {
+  listen: net.Address,  // where players connect
+}
+
+fn main() {
+  Options { listen: address } = cli.read<Options>("shifts")
+  with Shared = state.new() {
+    has_listened = listener.serve(
+      address.host,
+      address.port,
+      talk.options,
+      port => Console.line("listening on {address.line_with_port(port)}"),
+      connection => talk.handle_connection(edit connection),
+      talk.send_goodbye,
+    )
+    if not has_listened { tasks.quit(1) }
+  }
+}

@@ -1,0 +1,51 @@
+// The state that all connections share. A change runs on a draft, so if it fails or panics, the
+// state stays as it was and the other connections carry on.
+import shared_state { SharedState, Table, Tx, Visitor }
+import tasks
+
+const max_outbox_size = 64 << 10  // A player who falls further behind than this is disconnected.
+pub const output_added = tasks.Notify.new()
+
+pub shared port Shared = SharedState<State>
+
+// What a player has yet to be sent. If `is_last` is set, their connection ends after that.
+pub data Outbox { text: Text = "", is_last: Bool = false }
+
+// One open connection.
+data Player { outbox: Outbox = Outbox {} }
+
+pub type State { players: Table<Int, Player> = Table(), last_id: Int = 0 }
+
+fn State.visit_tables(edit self, edit visitor: Visitor) { @players.visit(edit visitor) }
+
+pub fn new() -> SharedState<State> { shared_state.new(State {}, State.visit_tables) }
+
+// Adds a player, and returns their id.
+pub fn State.connect(edit self) -> Int {
+  @last_id += 1
+  @players.put(@last_id, Player {})
+  @last_id
+}
+
+pub fn State.disconnect(edit self, player: Int) { @players.remove(player) }
+
+// Queues one or more lines for a player.
+pub fn State.tell(edit self, edit tx: Tx, player: Int, lines: Str) {
+  edit outbox = @players.at_to_edit(player).outbox
+  if outbox.is_last { return }
+  outbox.is_last = outbox.text.size + lines.size > max_outbox_size
+  outbox.text.add(if outbox.is_last { "You fell too far behind. Goodbye.\n" } else { "{lines}\n" })
+  tx.wake_all(output_added.derive(player))
+}
+
+// Tells a player why their connection is ending, and ends it.
+pub fn State.dismiss(edit self, edit tx: Tx, player: Int, reason: Str) {
+  @tell(edit tx, player, reason)
+  @players.at_to_edit(player).outbox.is_last = true
+}
+
+pub fn State.has_output(self, player: Int) -> Bool { @players.at(player).outbox.text != "" }
+
+pub fn State.take_outbox(edit self, player: Int) -> Outbox {
+  replace(edit @players.at_to_edit(player).outbox, Outbox {})
+}

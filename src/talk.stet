@@ -1,0 +1,71 @@
+// Handles one connection: it runs each line as a command, and sends what's in the player's outbox.
+import net
+import shared_state
+import tasks
+import server/listener
+import ./command { Command }
+import ./state { Shared }
+
+const max_line_size = 256
+const greeting = "Shifts on the Nest: a silent game for two ospreys. Type help to begin."
+
+pub const options: listener.Options = listener.Options {
+  idle_timeout: 1h,  // A player may wait a long time for their mate.
+  files_per_connection: 0,
+  shutdown_timeout: 4s,
+  limits: tasks.Limits { cpu: :per_slice(10s), memory: 8 << 20 },
+}
+
+// However the connection ends, even in a panic, dropping this removes its player.
+unique type Presence { player: Int } cleanup disconnect(player)
+
+fn disconnect(player: Int) {
+  shared_state.change(Shared, (state, _) => state.disconnect(player))
+}
+
+fn tell(player: Int, lines: Str) {
+  shared_state.change(Shared, (state, tx) => state.tell(edit tx, player, lines))
+}
+
+pub fn handle_connection(edit connection: listener.Connection) {
+  player = shared_state.change(Shared, (state, _) => state.connect())
+  presence = Presence { player }
+  tell(player, greeting)
+  loop {
+    outbox = shared_state.change(Shared, (state, _) => state.take_outbox(presence.player))
+    connection.send(outbox.text)
+    if outbox.is_last { return }
+
+    connection.mark_idle()
+    line = connection.read_line_or(
+      max_line_size,
+      state.output_added.derive(player),
+      () => shared_state.read(Shared, state => state.has_output(player)),
+    ) else continue
+
+    // People type these lines, so a slip doesn't cost them their connection.
+    match command.parse(line) {
+      some(parsed) => run_command(player, parsed)
+      none if line.trim().is_empty() => {}
+      none => tell(player, "That isn't a command. Type help for the list.")
+    }
+  }
+}
+
+fn run_command(player: Int, parsed: Command) {
+  match parsed {
+    :help => tell(player, command.help)
+    :quit => shared_state.change(Shared, (state, tx) => state.dismiss(edit tx, player, "Goodbye."))
+  }
+}
+
+// The listener calls this whenever a connection ends, unless handle_connection returned normally.
+pub fn send_goodbye(socket: net.Conn, reason: listener.EndReason) {
+  match reason {
+    :full => _ = Net.write(socket, "The server is full. Try again later.\n")
+    :draining => _ = Net.write(socket, "The server is shutting down. Goodbye.\n")
+    :idle => _ = Net.write(socket, "You've been quiet for an hour. Goodbye.\n")
+    :too_long => _ = Net.write(socket, "That line is too long. Goodbye.\n")
+    :stopped(_) | :closed | :aborted => {}
+  }
+}
