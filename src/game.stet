@@ -36,6 +36,13 @@ pub type Game {
   pub readonly female: Osprey,
   pub readonly male: Osprey,
 }
+  // The shared clock waits for the earliest bird, and nothing runs past the end of the season.
+  claim 0 <= @hour <= @female.clock <= season_hours(@forecast)
+  claim @hour <= @male.clock <= season_hours(@forecast)
+  claim @warmth == 0 or @hour == min(@female.clock, @male.clock)
+  claim (@female.doing is none) == (@female.clock == @hour)
+  claim (@male.doing is none) == (@male.clock == @hour)
+  claim @fish >= 0 and @female.carrying >= 0 and @male.carrying >= 0
 
 pub fn Game.new(setup: Setup) -> Game {
   Game {
@@ -58,12 +65,22 @@ pub fn Game.outcome(self) -> Outcome? {
 
 // Returns the bird that moves next, or none if the season is over.
 pub fn Game.turn(self) -> Bird? {
+  claim (result is none) == (@warmth == 0 or @hour == season_hours(@forecast))
+  claim if result is some(bird) { @osprey(bird).clock <= @osprey(bird.mate()).clock }
+  claim if result == :male { @male.clock < @female.clock }
+
+  // Nobody is asked to move in the middle of a trip.
+  claim if result is some(bird) { @osprey(bird).doing is none and @osprey(bird).clock == @hour }
+
   if @outcome() is not none { return none }
   if @female.clock <= @male.clock { :female } else { :male }
 }
 
 // Returns why a bird can't make this move, or none if it can.
 pub fn Game.refusal(self, bird: Bird, move: Move) -> Refusal? {
+  // The bird whose turn it is can always move, so a season never gets stuck.
+  claim if @turn() == bird and move is :leave { result is none }
+
   turn = @turn() else return :season_over
   if bird != turn { return :not_your_turn }
 
@@ -80,12 +97,42 @@ pub fn Game.refusal(self, bird: Bird, move: Move) -> Refusal? {
 
 // Makes a move, and runs the clock until a bird is free again or the season is over.
 pub fn Game.play(edit self, bird: Bird, move: Move) {
+  claim fails == ((old self).refusal(bird, move) is not none)
+  claim if fails { identical(self, old self) }
+  claim if succeeds { (old self).turn() == bird }
+
+  // A move spends the time of the bird that made it, and takes nothing from its mate.
+  claim if succeeds {
+    @osprey(bird).clock == old @hour + move.hours() and move.hours() >= 1
+  }
+
+  claim @osprey(bird.mate()).clock == (old self).osprey(bird.mate()).clock
+  claim @osprey(bird.mate()).hand == (old self).osprey(bird.mate()).hand
+
+  // While either bird sits, the eggs lose nothing. Otherwise they lose each passing hour's chill.
+  spec is_covered = move is :sit or (old self).osprey(bird.mate()).doing == :sit
+  claim if is_covered { @warmth == old @warmth }
+  claim if not is_covered {
+    @warmth == max(old @warmth - total_chill(@forecast, old @hour, @hour), 0)
+  }
+
   if @refusal(bird, move) is some(refusal) { fail refusal }
 
   if move is :feed { @fish -= 1 }
   if bird is :female { @female.begin(move) } else { @male.begin(move) }
 
   while @warmth > 0 and @hour < min(@female.clock, @male.clock) {
+    invariant old @hour <= @hour
+    invariant if @hour < min(@female.clock, @male.clock) {
+      is_covered == (@female.doing == :sit or @male.doing == :sit)
+    }
+
+    invariant if is_covered {
+      @warmth == old @warmth
+    } else {
+      @warmth == max(old @warmth - total_chill(@forecast, old @hour, @hour), 0)
+    }
+
     if @female.doing != :sit and @male.doing != :sit {
       @warmth = max(@warmth - weather_at(@forecast, @hour).chill, 0)
     }
@@ -94,6 +141,14 @@ pub fn Game.play(edit self, bird: Bird, move: Move) {
     @fish += @female.land(@hour)
     @fish += @male.land(@hour)
   }
+}
+
+spec fn total_chill(forecast: Forecast, from: Int, to: Int) -> Int {
+  claim result >= 0
+  decreases max(to - from, 0)
+
+  if to <= from { return 0 }
+  total_chill(forecast, from, to - 1) + (forecast.get((to - 1) / 6)?.chill else 0)
 }
 
 // A move's hunger is settled as it begins.

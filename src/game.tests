@@ -1,3 +1,4 @@
+import random
 import ./samples { after }
 
 test "the earliest bird moves, and the female on a tie" {
@@ -57,4 +58,97 @@ test "refusals" {
   expect after([:sit]).refusal(:male, :fish(7)) == :too_hungry
   expect after([:fish(7), :sit, :sit, :sit, :sit, :sit, :sit]).refusal(:male, :sit) == :too_hungry
   expect after(samples.perfect[..11]).refusal(:male, :fish(7)) == :back_too_late
+}
+
+// A slow model of the rules, which keeps a diary of each bird's hours and works the rest out from
+// the two diaries. It calls nothing of the game's.
+data Diary { hand: Hand, hours: List<Move> = [], landings: List<(Int, Int)> = [] }
+data Model { setup: Setup, diaries: [Diary; 2] }
+
+// Returns the hour, and the eggs' warmth then.
+fn Model.now(self) -> (Int, Int) {
+  var hour = 0, warmth = Int(@setup.warmth)
+  while warmth > 0 and @diaries.all(diary => diary.hours.size > hour) {
+    if not @diaries.any(diary => diary.hours[hour] is :sit) {
+      warmth -= match @setup.forecast[hour / 6] {
+        :sun => 1
+        :rain => 2
+        :frost => 3
+      }
+    }
+
+    hour += 1
+  }
+
+  (hour, max(warmth, 0))
+}
+
+fn Model.fish(self) -> Int {
+  var fish = Int(@setup.fish)
+  for diary in @diaries {
+    fish += diary.landings.sum(((hour, count)) => if hour <= @now().0 { count } else { 0 })
+    fish -= diary.hours.count(move => move is :feed)
+  }
+
+  fish
+}
+
+fn Model.mover(self) -> Int? {
+  (hour, warmth) = @now()
+  if warmth == 0 or hour == 6 * @setup.forecast.size { return none }
+  @diaries.find_where(diary => diary.hours.size == hour)
+}
+
+// Returns false if the move isn't allowed.
+fn Model.play(edit self, mover: Int, move: Move) -> Bool {
+  now = @now().0
+  var diary = @diaries[mover], length = 1, hunger = Int(diary.hand.hunger)
+  match move {
+    :sit => {
+      if @diaries[1 - mover].hours.get(now) is some(:sit) { return false }
+      hunger += 1
+    }
+    :fish(hours) => {
+      at = diary.hand.trips.find_where(trip => trip.hours == hours) else return false
+      diary.landings.push((now + hours, diary.hand.trips.remove(at).fish))
+      length = hours
+      hunger += hours
+    }
+    :feed => {
+      if @fish() == 0 { return false }
+      hunger = max(hunger - diary.hand.meal, 0)
+    }
+    :leave => {}
+  }
+
+  if hunger > 10 or now + length > 6 * @setup.forecast.size { return false }
+  diary.hand.hunger = hunger
+  diary.hours.grow_by(length, move)
+  @diaries[mover] = diary
+  true
+}
+
+test "a whole season matches the model" (forecast: Forecast, warmth: Warmth, fish: u8, seed: Int) {
+  setup = Setup { ..samples.setup(), forecast, warmth, fish }
+  var game = Game(setup), rng = random.new(seed)
+  var model = Model { setup, diaries: [Diary { hand: setup.female }, Diary { hand: setup.male }] }
+  while model.mover() is some(mover) {
+    bird = Bird.all[mover]
+    expect game.turn() == bird
+
+    // Sitting is the likeliest move, so that some seasons last.
+    choices: List<Move> = [:sit, :sit, :sit, :sit, :feed, :leave, :fish(rng.below(9))]
+    move = choices[rng.below(choices.size)]
+    if model.play(mover, move) {
+      game.play(bird, move)
+    } else {
+      expect game.play(bird, move) fails _
+    }
+
+    expect (game.hour, Int(game.warmth)) == model.now()
+    expect game.fish == model.fish()
+    expect game.female.hand == model.diaries[0].hand and game.male.hand == model.diaries[1].hand
+  }
+
+  expect game.outcome() == if model.now().1 == 0 { Outcome.cold } else { Outcome.hatched }
 }
