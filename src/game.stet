@@ -14,6 +14,12 @@ pub fn Move.hours(self) -> Int {
   if self is :fish(hours) { hours } else { 1 }
 }
 
+// Lists the moves that a bird with this hand could try.
+pub fn moves_with(hand: Hand) -> List<Move> {
+  short_moves: List<Move> = [:sit, :feed, :leave]
+  short_moves + hand.trips.map(trip => Move.fish(trip.hours))
+}
+
 pub type Outcome = hatched | cold
 
 pub type Refusal =
@@ -93,6 +99,10 @@ pub fn Game.refusal(self, bird: Bird, move: Move) -> Refusal? {
     :feed if @fish == 0 => :no_fish
     else => none
   }
+}
+
+pub fn Game.allowed_moves(self, bird: Bird) -> List<Move> {
+  moves_with(@osprey(bird).hand).filter(move => @refusal(bird, move) is none)
 }
 
 // Makes a move, and runs the clock until a bird is free again or the season is over.

@@ -1,6 +1,8 @@
 // A season that's small enough to follow by hand, for tests to share.
 import ./cards { Hand, Setup, Trip }
+import ./dealer { Deal }
 import ./game { Game, Move }
+import ./season { Season }
 
 pub fn setup() -> Setup {
   Setup {
@@ -38,13 +40,19 @@ pub const perfect: List<Move> = [
   :sit,
 ]
 
+pub fn deal() -> Deal {
+  Deal.checked(setup(), perfect) else panic("the sample doesn't win")
+}
+
 // Makes each move for the bird whose turn it is.
-pub fn after(moves: [Move]) -> Game {
-  var game = Game(setup())
+pub fn season_after(moves: [Move]) -> Season {
+  var season = Season(deal())
   for move in moves {
-    bird = game.turn() else panic("the season is over")
-    game.play(bird, move) catch refusal { panic("{refusal}") }
+    bird = season.game.turn() else panic("the season is over")
+    season.play(bird, move) catch refusal { panic("{refusal}") }
   }
 
-  game
+  season
 }
+
+pub fn after(moves: [Move]) -> Game { season_after(moves).game }

@@ -19,8 +19,7 @@ pub fn find_schedule(setup: Setup) -> List<Move>? {
   for stage in 0..stages.size - 1 {
     for line in most_promising(replace(edit stages[stage], [])) {
       bird = line.game.turn() else continue
-      for move in candidate_moves(line.game, bird) {
-        if line.game.refusal(bird, move) is not none { continue }
+      for move in line.game.allowed_moves(bird) {
         var next = copy line
         next.game.play(bird, move) catch _ { panic("an allowed move was refused") }
         next.moves.push(move)
@@ -32,12 +31,6 @@ pub fn find_schedule(setup: Setup) -> List<Move>? {
   }
 
   (try stages[stages.size - 1].max_by(line => line.game.warmth)).moves
-}
-
-fn candidate_moves(game: Game, bird: Bird) -> List<Move> {
-  var moves: List<Move> = [:sit, :feed, :leave]
-  for trip in game.osprey(bird).hand.trips { moves.push(:fish(trip.hours)) }
-  moves
 }
 
 fn most_promising(take lines: List<Line>) -> List<Line> {
