@@ -29,7 +29,7 @@ fn prompt(view: View) -> Text {
   "Your move: {view.allowed_moves.map(move => as_typed(move)).join(", ")}"
 }
 
-fn as_typed(move: Move) -> Text {
+pub fn as_typed(move: Move) -> Text {
   match move {
     :sit => "sit"
     :fish(hours) => "fish {hours}"
