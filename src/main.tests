@@ -1,4 +1,5 @@
 // These tests run the real main on a simulated network and clock.
+import tasks
 import server/scenarios { checkpoint, send_sigterm, wait, write_bytes }
 
 fn with_server(scenario: fn()) {
@@ -52,5 +53,39 @@ test "a shutdown says goodbye, and doesn't wait for an idle player" with scenari
     elapsed_ms = checkpoint().at - since.at
     expect elapsed_ms < 1000
     expect receive("ann") == "The server is shutting down. Goodbye.\n"
+  })
+}
+
+// Returns the command that follows `label` in a reply.
+fn command_after(reply: Str, label: Str) -> Text {
+  rest = reply.cut_text(label).1 else panic("the reply has no code")
+  "{rest.cut('\n').0}\n"
+}
+
+fn invitation(reply: Str) -> Text { command_after(reply, "connect and type: ") }
+
+test "one player builds a nest, and another joins it by its code" with scenarios {
+  with_server(() => {
+    expect send("ann", "look\n").ends_with("You have no nest yet. Type new, or join and a code.\n")
+    opened = send("ann", "new easy\n")
+    expect opened.starts_with("You are the female.")
+    expect opened.contains("Hour 0 of 24. Egg warmth 8.") and opened.contains("Your move: sit")
+    expect send("ann", invitation(opened)) == "You're already at that nest.\n"
+
+    expect send("bob", "join aaaa-aaaa-aaaa\n").ends_with("No seat has that code.\n")
+    joined = send("bob", invitation(opened).upper_ascii())
+    expect joined.starts_with("You are the male.") and joined.ends_with("Waiting for your mate.\n")
+    expect receive("ann") == "Your mate is here.\n"
+    expect opened.ends_with(send("ann", "look\n"))
+  })
+}
+
+test "of players who take up an invitation at once, only one gets the seat" with scenarios {
+  with_server(() => {
+    join = invitation(send("ann", "new easy\n"))
+    replies = simulate(only: [], () => tasks.map_index(3, i => send("suitor-{i}", join)))
+    expect replies.count(reply => reply.contains("You are the male.")) == 1
+    expect replies.count(reply => reply.contains("No seat has that code.")) == 2
+    expect receive("ann") == "Your mate is here.\n"
   })
 }

@@ -1,7 +1,14 @@
 // The state that all connections share. A change runs on a draft, so if it fails or panics, the
 // state stays as it was and the other connections carry on.
+part nests
+
+import clock { random_id }
 import shared_state { SharedState, Table, Tx, Visitor }
 import tasks
+import ./dealer { Deal }
+import ./game { Bird }
+import ./screen
+import ./season { Season }
 
 const max_outbox_size = 64 << 10  // A player who falls further behind than this is disconnected.
 pub const output_added = tasks.Notify.new()
@@ -12,11 +19,20 @@ pub shared port Shared = SharedState<State>
 pub data Outbox { text: Text = "", is_last: Bool = false }
 
 // One open connection.
-data Player { outbox: Outbox = Outbox {} }
+data Player { outbox: Outbox = Outbox {}, seat: Seat? = none }
 
-pub type State { players: Table<Int, Player> = Table(), last_id: Int = 0 }
+pub type State {
+  players: Table<Int, Player> = Table(),
+  nests: Table<NestId, Nest> = Table(),
+  codes: Table<Text, Seat> = Table(),
+  last_id: Int = 0,
+}
 
-fn State.visit_tables(edit self, edit visitor: Visitor) { @players.visit(edit visitor) }
+fn State.visit_tables(edit self, edit visitor: Visitor) {
+  @players.visit(edit visitor)
+  @nests.visit(edit visitor)
+  @codes.visit(edit visitor)
+}
 
 pub fn new() -> SharedState<State> { shared_state.new(State {}, State.visit_tables) }
 
@@ -27,7 +43,10 @@ pub fn State.connect(edit self) -> Int {
   @last_id
 }
 
-pub fn State.disconnect(edit self, player: Int) { @players.remove(player) }
+pub fn State.disconnect(edit self, edit tx: Tx, player: Int) {
+  @leave_seat(edit tx, player)
+  @players.remove(player)
+}
 
 // Queues one or more lines for a player.
 pub fn State.tell(edit self, edit tx: Tx, player: Int, lines: Str) {

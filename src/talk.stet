@@ -1,9 +1,12 @@
 // Handles one connection: it runs each line as a command, and sends what's in the player's outbox.
+import clock { random_id }
+import cores
 import net
 import shared_state
 import tasks
 import server/listener
 import ./command { Command }
+import ./dealer { Deal, Level }
 import ./state { Shared }
 
 const max_line_size = 256
@@ -20,7 +23,7 @@ pub const options: listener.Options = listener.Options {
 unique type Presence { player: Int } cleanup disconnect(player)
 
 fn disconnect(player: Int) {
-  shared_state.change(Shared, (state, _) => state.disconnect(player))
+  shared_state.change(Shared, (state, tx) => state.disconnect(edit tx, player))
 }
 
 fn tell(player: Int, lines: Str) {
@@ -45,7 +48,9 @@ pub fn handle_connection(edit connection: listener.Connection) {
 
     // People type these lines, so a slip doesn't cost them their connection.
     match command.parse(line) {
-      some(parsed) => run_command(player, parsed)
+      some(parsed) => run_command(player, parsed) catch state.Rejection(rejection) {
+        tell(player, state.explain(rejection))
+      }
       none if line.trim().is_empty() => {}
       none => tell(player, "That isn't a command. Type help for the list.")
     }
@@ -54,9 +59,21 @@ pub fn handle_connection(edit connection: listener.Connection) {
 
 fn run_command(player: Int, parsed: Command) {
   match parsed {
+    :new(level) => {
+      deal = deal_season(level)
+      shared_state.change(Shared, (state, tx) => state.open_nest(edit tx, player, deal))
+    }
+    :join(code) => shared_state.change(Shared, (state, tx) => state.join(edit tx, player, code))
+    :look => shared_state.change(Shared, (state, tx) => state.look(edit tx, player))
     :help => tell(player, command.help)
     :quit => shared_state.change(Shared, (state, tx) => state.dismiss(edit tx, player, "Goodbye."))
   }
+}
+
+// The search runs on a helper thread, so that other nests don't wait for it.
+fn deal_season(level: Level) -> Deal {
+  seed = random_id(Int.max_value())
+  cores.compute(() => dealer.deal(level, seed)) else fail listener.EndReason.aborted
 }
 
 // The listener calls this whenever a connection ends, unless handle_connection returned normally.

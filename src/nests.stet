@@ -1,0 +1,95 @@
+// Nests: who has which seat, and what each of the two players is told.
+part of state
+
+const code_letters = "abcdefghjkmnpqrstuvwxyz23456789"  // None of these looks like another.
+
+type NestId = distinct Int
+
+data Seat { nest: NestId, bird: Bird }
+
+fn Seat.mate(self) -> Seat { Seat { nest: @nest, bird: @bird.mate() } }
+
+// A bird that's missing from `players` has nobody connected to it.
+data Nest { season: Season, codes: Map<Bird, Text> = Map(), players: Map<Bird, Int> = Map() }
+
+// Why a command did nothing.
+pub type Rejection = no_nest | unknown_code | own_nest
+
+pub table explain(rejection: Rejection) -> Str {
+  :no_nest      => "You have no nest yet. Type new, or join and a code."
+  :unknown_code => "No seat has that code."
+  :own_nest     => "You're already at that nest."
+}
+
+// Seats a player as the female of a new nest.
+pub fn State.open_nest(edit self, edit tx: Tx, player: Int, deal: Deal) {
+  @last_id += 1
+  seat = Seat { nest: NestId(@last_id), bird: :female }
+  @nests.put(seat.nest, Nest { season: Season(deal) })
+  @take_seat(edit tx, player, seat)
+  invitation = @issue_code(seat.mate())
+  @tell(edit tx, player, "Have your mate connect and type: join {invitation}")
+  @show_season(edit tx, seat)
+}
+
+pub fn State.join(edit self, edit tx: Tx, player: Int, code: Str) {
+  seat = copy (@codes.get(code) else fail Rejection.unknown_code)
+  if @players.at(player).seat?.nest == seat.nest { fail Rejection.own_nest }
+
+  @codes.remove(code)
+  @take_seat(edit tx, player, seat)
+  @show_season(edit tx, seat)
+  @tell_seat(edit tx, seat.mate(), "Your mate is here.")
+}
+
+pub fn State.look(edit self, edit tx: Tx, player: Int) { @show_season(edit tx, @seat_of(player)) }
+
+fn State.seat_of(self, player: Int) -> Seat { @players.at(player).seat else fail Rejection.no_nest }
+
+fn State.take_seat(edit self, edit tx: Tx, player: Int, seat: Seat) {
+  @leave_seat(edit tx, player)
+  @nests.at_to_edit(seat.nest).players[seat.bird] = player
+  @players.at_to_edit(player).seat = seat
+  @tell(edit tx, player, "You are the {seat.bird.name}.")
+}
+
+// Gives up the player's seat, if they have one. A nest closes when nobody is left at it.
+fn State.leave_seat(edit self, edit tx: Tx, player: Int) {
+  seat = @players.at_to_edit(player).seat.take() else return
+  edit nest = @nests.at_to_edit(seat.nest)
+  nest.players.swap_remove(seat.bird)
+  if nest.players.is_empty() {
+    for code in nest.codes.values() { @codes.remove(code) }
+    @nests.remove(seat.nest)
+  } else {
+    @tell_seat(edit tx, seat.mate(), "Your mate has gone.")
+  }
+}
+
+fn State.issue_code(edit self, seat: Seat) -> Text {
+  var code = random_code()
+  while @codes.has(code) { code = random_code() }
+  @codes.put(code, seat)
+  @nests.at_to_edit(seat.nest).codes[seat.bird] = code
+  code
+}
+
+// Returns a code such as "k3vq-8hna-x2pd", which has 59 random bits.
+fn random_code() -> Text {
+  var code = ""
+  for at in 0..12 {
+    if at is 4 | 8 { code.push('-') }
+    code.push(code_letters[random_id(code_letters.size)])
+  }
+
+  code
+}
+
+fn State.tell_seat(edit self, edit tx: Tx, seat: Seat, lines: Str) {
+  player = @nests.at(seat.nest).players.get(seat.bird) else return
+  @tell(edit tx, player, lines)
+}
+
+fn State.show_season(edit self, edit tx: Tx, seat: Seat) {
+  @tell_seat(edit tx, seat, screen.board(@nests.at(seat.nest).season.view(seat.bird)))
+}
