@@ -1,15 +1,49 @@
 // What a player can type.
+import ./cards { max_hunger }
 import ./dealer { Level }
+import ./game { Move }
 
-pub type Command = new(Level) | join(code: Text) | look | help | quit
+pub type Command =
+  | new(Level)
+  | join(code: Text)
+  | play(move: Move, times: Int)
+  | look
+  | rules
+  | help
+  | quit
 
 pub const help = """
   Commands:
     new [LEVEL]  build a nest, where LEVEL is easy, normal or hard
     join CODE    take a seat at a nest
+    sit [HOURS]  cover the eggs for an hour, or up to HOURS while it's your move
+    fish HOURS   play your trip of that length
+    feed         eat a fish from the nest, which takes an hour
+    leave        abandon the nest for an hour
     look         show the season
+    rules        explain the game
     help         show this list
     quit         hang up
+  """
+
+pub const rules = """
+  You and your mate win if your eggs still have warmth when the season ends.
+  You can't talk. You see your mate's moves, but not their hunger or their trips.
+
+  Whoever is earliest on the clock moves next. On a tie, the female does.
+    sit    1 hour on the eggs. Hunger +1. There's room for only one bird.
+    fish   Spend a trip card. Hunger +1 for each of its hours. The catch lands in
+           the nest when you're back, and either of you may eat it.
+    feed   1 hour off the eggs, eating one fish. Your hunger drops.
+    leave  1 hour on the shore, picking at scraps. Your hunger stays as it is.
+
+  Your hunger can't pass {max_hunger}, so at {max_hunger} you can only feed or leave. A long trip
+  catches more, but can your mate sit that long?
+
+  In each hour when neither of you sits, the eggs lose warmth for good: 1 in sun,
+  2 in rain and 3 in frost.
+
+  Every season can be won. Afterward you'll see one way, beside what you did.
   """
 
 // Reads a line, whatever its case and spacing.
@@ -19,11 +53,23 @@ pub fn parse(line: [u8]) -> Command? {
     ["new"] => :new(:normal)
     ["new", level] => :new(try Level.from_name(level))
     ["join", code] => :join(code)
+    ["sit"] => :play(:sit, 1)
+    ["sit", hours] => :play(:sit, try parse_hours(hours))
+    ["fish", hours] => :play(:fish(try parse_hours(hours)), 1)
+    ["feed"] => :play(:feed, 1)
+    ["leave"] | ["abandon"] => :play(:leave, 1)
     ["look"] => :look
+    ["rules"] => :rules
     ["help"] => :help
     ["quit"] => :quit
     else => none
   }
+}
+
+// Reads "3", or "3h" as it's written on a card.
+fn parse_hours(word: Str) -> Int? {
+  hours = try word.trim_suffix("h").to_int()
+  if hours >= 1 { hours } else { none }
 }
 
 expect parse("  Help ") == :help
@@ -31,3 +77,5 @@ expect parse("help me") is none
 expect parse([0xff]) is none
 expect parse("new") == :new(:normal) and parse("new hard") == :new(:hard)
 expect parse("new nest") is none
+expect parse("fish 3h") == :play(:fish(3), 1) and parse("sit 4") == :play(:sit, 4)
+expect parse(each("fish", "sit 0", "fish -3", "sit 99999999999999999999")) is none

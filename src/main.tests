@@ -89,3 +89,53 @@ test "of players who take up an invitation at once, only one gets the seat" with
     expect receive("ann") == "Your mate is here.\n"
   })
 }
+
+// Seats Ann as the female and Bob as the male.
+fn pair_up() {
+  _ = send("bob", invitation(send("ann", "new easy\n")))
+  _ = receive("ann")
+}
+
+// Both leave the nest until the eggs are cold. Returns the last that each of them was told.
+fn neglect_eggs() -> (Text, Text) {
+  loop {
+    expect send("ann", "leave\n").starts_with("You will leave")
+    told_bob = send("bob", "abandon\n")
+    told_ann = receive("ann")
+    if told_bob.contains("The season is over.") { return (told_ann, told_bob) }
+  }
+}
+
+test "a mate hears moves, and nothing else that's typed" with scenarios {
+  with_server(() => {
+    pair_up()
+    expect send("bob", "sit\n") == "It's your mate's move.\n"
+    _ = send("bob", "i can wait three hours\nlook\nrules\nhelp\njoin hurry\n")
+    expect receive("ann") == ""
+
+    expect send("ann", "fish 9\n") == "You hold no trip of that length.\n"
+    expect send("ann", "sit 8\n") == "You will sit from hour 0 to 1.\nWaiting for your mate.\n"
+    expect receive("bob").starts_with("Your mate will sit from hour 0 to 1.\n\nhour ")
+    expect send("bob", "sit\n") == "Your mate is already on the eggs.\n"
+  })
+}
+
+test "moves sent at once are taken in the clock's order or refused" with scenarios {
+  with_server(() => {
+    pair_up()
+    names: List<Text> = ["bob", "ann"]
+    replies = simulate(only: [], () => tasks.map(names, name => send(name, "sit\nsit\n")))
+    expect replies.map(reply => reply.count("You will sit")) == [0, 1]
+  })
+}
+
+test "a season ends with the same replay for both" with scenarios {
+  with_server(() => {
+    pair_up()
+    (told_ann, told_bob) = neglect_eggs()
+    replay = send("ann", "look\n")
+    expect replay.contains("| COLD") and replay.contains("| HATCHED")
+    expect told_ann.ends_with(replay) and told_bob.ends_with(replay)
+    expect send("ann", "sit\n") == "The season is over.\n"
+  })
+}

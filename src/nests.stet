@@ -13,12 +13,13 @@ fn Seat.mate(self) -> Seat { Seat { nest: @nest, bird: @bird.mate() } }
 data Nest { season: Season, codes: Map<Bird, Text> = Map(), players: Map<Bird, Int> = Map() }
 
 // Why a command did nothing.
-pub type Rejection = no_nest | unknown_code | own_nest
+pub type Rejection = no_nest | unknown_code | own_nest | illegal(Refusal)
 
 pub table explain(rejection: Rejection) -> Str {
-  :no_nest      => "You have no nest yet. Type new, or join and a code."
-  :unknown_code => "No seat has that code."
-  :own_nest     => "You're already at that nest."
+  :no_nest          => "You have no nest yet. Type new, or join and a code."
+  :unknown_code     => "No seat has that code."
+  :own_nest         => "You're already at that nest."
+  :illegal(refusal) => screen.explain(refusal)
 }
 
 // Seats a player as the female of a new nest.
@@ -40,6 +41,25 @@ pub fn State.join(edit self, edit tx: Tx, player: Int, code: Str) {
   @take_seat(edit tx, player, seat)
   @show_season(edit tx, seat)
   @tell_seat(edit tx, seat.mate(), "Your mate is here.")
+}
+
+// Makes a move, and repeats it up to `times` in all while the rules allow it.
+pub fn State.play(edit self, edit tx: Tx, player: Int, move: Move, times: Int = 1) {
+  seat = @seat_of(player)
+  edit season = @nests.at_to_edit(seat.nest).season
+  views_before = Bird.all.map(bird => season.view(bird))
+  season.play(seat.bird, move) catch refusal { fail Rejection.illegal(refusal) }
+  for _ in 1..times {
+    season.play(seat.bird, move) catch _ { break }
+  }
+
+  views_after = Bird.all.map(bird => season.view(bird))
+  report = replay.report(season)
+  for at, after in views_after {
+    listener = Seat { nest: seat.nest, bird: after.bird }
+    @tell_seat(edit tx, listener, screen.news(views_before[at], after))
+    if report is some(text) { @tell_seat(edit tx, listener, text) }
+  }
 }
 
 pub fn State.look(edit self, edit tx: Tx, player: Int) { @show_season(edit tx, @seat_of(player)) }
@@ -91,5 +111,6 @@ fn State.tell_seat(edit self, edit tx: Tx, seat: Seat, lines: Str) {
 }
 
 fn State.show_season(edit self, edit tx: Tx, seat: Seat) {
-  @tell_seat(edit tx, seat, screen.board(@nests.at(seat.nest).season.view(seat.bird)))
+  season = @nests.at(seat.nest).season
+  @tell_seat(edit tx, seat, replay.report(season) else screen.board(season.view(seat.bird)))
 }

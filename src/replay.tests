@@ -1,4 +1,3 @@
-import ./dealer { Deal }
 import ./samples { season_after }
 
 test "nothing is revealed before the end" {

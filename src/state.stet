@@ -6,7 +6,8 @@ import clock { random_id }
 import shared_state { SharedState, Table, Tx, Visitor }
 import tasks
 import ./dealer { Deal }
-import ./game { Bird }
+import ./game { Bird, Move, Refusal }
+import ./replay
 import ./screen
 import ./season { Season }
 

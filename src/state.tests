@@ -1,3 +1,4 @@
+import ./cards { Hand, Setup, Trip }
 import ./samples
 
 // The ids that `paired` gives the two players.
@@ -5,11 +6,12 @@ const ann = 1
 const bob = 2
 
 // Returns a state with Ann and Bob at the start of the sample season, and nothing left to send.
-fn paired() -> State {
+fn paired(setup: Setup = samples.setup()) -> State {
+  deal = Deal.checked(setup, samples.perfect) else panic("the sample schedule doesn't win")
   var state = State {}, tx = Tx.for_test()
   _ = state.connect()
   _ = state.connect()
-  state.open_nest(edit tx, ann, samples.deal())
+  state.open_nest(edit tx, ann, deal)
   state.join(edit tx, bob, state.code_for(state.seat_of(ann).mate()))
   _ = state.take_outbox(ann)
   _ = state.take_outbox(bob)
@@ -38,4 +40,38 @@ test "a player who doesn't read is dropped, and their outbox stops growing" {
   outbox = state.take_outbox(ann)
   expect outbox.is_last and outbox.text.size < max_outbox_size + 100
   expect outbox.text.ends_with("You fell too far behind. Goodbye.\n")
+}
+
+test "a long sit stops when the turn passes, or when the bird is too hungry" {
+  var state = paired(), tx = Tx.for_test()
+  state.play(edit tx, ann, :sit, times: 5)
+  expect state.take_outbox(ann).text == "You will sit from hour 0 to 1.\nWaiting for your mate.\n"
+
+  state.play(edit tx, bob, :fish(5))
+  state.play(edit tx, ann, :sit, times: 2)
+  state.play(edit tx, ann, :sit, times: Int.max_value())
+  told = state.take_outbox(bob).text
+  expect told.contains("sit from hour 1 to 3.") and told.contains("sit from hour 3 to 6.")
+
+  state = paired()
+  state.play(edit tx, ann, :fish(7))
+  state.play(edit tx, bob, :sit, times: 7)
+  expect state.take_outbox(bob).text.contains("You will sit from hour 0 to 6.")
+}
+
+test "until the end, a player is told the same whatever their mate holds" {
+  other_hand = Hand { hunger: 0, meal: 3, trips: [Trip { hours: 5, fish: 3 }] }
+  var states = [paired(), paired(Setup { ..samples.setup(), male: other_hand })]
+  var tx = Tx.for_test()
+  steps = samples.season_after(samples.perfect).steps
+  for at, step in steps {
+    var told = List<Text>()
+    for edit state in states {
+      state.play(edit tx, if step.bird is :female { ann } else { bob }, step.move)
+      state.look(edit tx, ann)
+      told.push(state.take_outbox(ann).text)
+    }
+
+    expect (told[0] == told[1]) == (at < steps.size - 1)
+  }
 }

@@ -10,7 +10,10 @@ import ./dealer { Deal, Level }
 import ./state { Shared }
 
 const max_line_size = 256
-const greeting = "Shifts on the Nest: a silent game for two ospreys. Type help to begin."
+const greeting = """
+  Shifts on the Nest: a silent game for two ospreys.
+  Type rules to learn it, new to build a nest, or help for all the commands.
+  """
 
 pub const options: listener.Options = listener.Options {
   idle_timeout: 1h,  // A player may wait a long time for their mate.
@@ -64,7 +67,11 @@ fn run_command(player: Int, parsed: Command) {
       shared_state.change(Shared, (state, tx) => state.open_nest(edit tx, player, deal))
     }
     :join(code) => shared_state.change(Shared, (state, tx) => state.join(edit tx, player, code))
+    :play(move, times) => {
+      shared_state.change(Shared, (state, tx) => state.play(edit tx, player, move, times))
+    }
     :look => shared_state.change(Shared, (state, tx) => state.look(edit tx, player))
+    :rules => tell(player, command.rules)
     :help => tell(player, command.help)
     :quit => shared_state.change(Shared, (state, tx) => state.dismiss(edit tx, player, "Goodbye."))
   }
