@@ -7,6 +7,7 @@ pub type Command =
   | new(Level)
   | join(code: Text)
   | play(move: Move, times: Int)
+  | again(Level?)
   | look
   | rules
   | help
@@ -14,16 +15,17 @@ pub type Command =
 
 pub const help = """
   Commands:
-    new [LEVEL]  build a nest, where LEVEL is easy, normal or hard
-    join CODE    take a seat at a nest
-    sit [HOURS]  cover the eggs for an hour, or up to HOURS while it's your move
-    fish HOURS   play your trip of that length
-    feed         eat a fish from the nest, which takes an hour
-    leave        abandon the nest for an hour
-    look         show the season
-    rules        explain the game
-    help         show this list
-    quit         hang up
+    new [LEVEL]    build a nest, where LEVEL is easy, normal or hard
+    join CODE      take a seat at a nest
+    sit [HOURS]    cover the eggs for an hour, or up to HOURS while it's your move
+    fish HOURS     play your trip of that length
+    feed           eat a fish from the nest, which takes an hour
+    leave          abandon the nest for an hour
+    again [LEVEL]  deal the same pair another season
+    look           show the season
+    rules          explain the game
+    help           show this list
+    quit           hang up
   """
 
 pub const rules = """
@@ -58,6 +60,8 @@ pub fn parse(line: [u8]) -> Command? {
     ["fish", hours] => :play(:fish(try parse_hours(hours)), 1)
     ["feed"] => :play(:feed, 1)
     ["leave"] | ["abandon"] => :play(:leave, 1)
+    ["again"] => :again(none)
+    ["again", level] => :again(try Level.from_name(level))
     ["look"] => :look
     ["rules"] => :rules
     ["help"] => :help

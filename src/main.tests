@@ -139,3 +139,27 @@ test "a season ends with the same replay for both" with scenarios {
     expect send("ann", "sit\n") == "The season is over.\n"
   })
 }
+
+test "again keeps the level unless it names one, and never interrupts a season" with scenarios {
+  with_server(() => {
+    pair_up()
+    expect send("bob", "again\n") == "A season is under way. Type look to see it.\n"
+    for line in ["again hard\n", "again\n"] {
+      _ = neglect_eggs()
+      expect send("bob", line).starts_with("A new hard season begins.")
+      expect receive("ann").contains("Hour 0 of 36.")
+    }
+  })
+}
+
+test "if both ask for another season at once, they get one" with scenarios {
+  with_server(() => {
+    pair_up()
+    _ = neglect_eggs()
+    names: List<Text> = ["ann", "bob"]
+    replies = simulate(only: [], () => tasks.map(names, name => send(name, "again\n")))
+    for at, name in names {
+      expect (replies[at] + receive(name)).count("A new easy season begins.") == 1
+    }
+  })
+}

@@ -10,23 +10,29 @@ data Seat { nest: NestId, bird: Bird }
 fn Seat.mate(self) -> Seat { Seat { nest: @nest, bird: @bird.mate() } }
 
 // A bird that's missing from `players` has nobody connected to it.
-data Nest { season: Season, codes: Map<Bird, Text> = Map(), players: Map<Bird, Int> = Map() }
+data Nest {
+  level: Level,
+  season: Season,
+  codes: Map<Bird, Text> = Map(),
+  players: Map<Bird, Int> = Map(),
+}
 
 // Why a command did nothing.
-pub type Rejection = no_nest | unknown_code | own_nest | illegal(Refusal)
+pub type Rejection = no_nest | unknown_code | own_nest | season_under_way | illegal(Refusal)
 
 pub table explain(rejection: Rejection) -> Str {
   :no_nest          => "You have no nest yet. Type new, or join and a code."
   :unknown_code     => "No seat has that code."
   :own_nest         => "You're already at that nest."
+  :season_under_way => "A season is under way. Type look to see it."
   :illegal(refusal) => screen.explain(refusal)
 }
 
 // Seats a player as the female of a new nest.
-pub fn State.open_nest(edit self, edit tx: Tx, player: Int, deal: Deal) {
+pub fn State.open_nest(edit self, edit tx: Tx, player: Int, level: Level, deal: Deal) {
   @last_id += 1
   seat = Seat { nest: NestId(@last_id), bird: :female }
-  @nests.put(seat.nest, Nest { season: Season(deal) })
+  @nests.put(seat.nest, Nest { level, season: Season(deal) })
   @take_seat(edit tx, player, seat)
   invitation = @issue_code(seat.mate())
   @tell(edit tx, player, "Have your mate connect and type: join {invitation}")
@@ -59,6 +65,25 @@ pub fn State.play(edit self, edit tx: Tx, player: Int, move: Move, times: Int = 
     listener = Seat { nest: seat.nest, bird: after.bird }
     @tell_seat(edit tx, listener, screen.news(views_before[at], after))
     if report is some(text) { @tell_seat(edit tx, listener, text) }
+  }
+}
+
+// Returns the level of the season that the player has finished.
+pub fn State.finished_level(self, player: Int) -> Level {
+  nest = @nests.at(@seat_of(player).nest)
+  if nest.season.game.outcome() is none { fail Rejection.season_under_way }
+  nest.level
+}
+
+pub fn State.play_again(edit self, edit tx: Tx, player: Int, level: Level, deal: Deal) {
+  _ = @finished_level(player)  // Their mate may have begun a season while this one was being dealt.
+  seat = @seat_of(player)
+  edit nest = @nests.at_to_edit(seat.nest)
+  nest.level = level
+  nest.season = Season(deal)
+  for listener in [seat, seat.mate()] {
+    @tell_seat(edit tx, listener, "A new {level.name} season begins.")
+    @show_season(edit tx, listener)
   }
 }
 

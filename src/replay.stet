@@ -51,6 +51,7 @@ fn compare(season: Season) -> Text {
     lines.push(row("{"{hour}".pad_start(2)} {weather}", cells.text(), checked.rows[hour].text()))
   }
 
+  lines.push("Type again for another season.")
   lines.join("\n")
 }
 

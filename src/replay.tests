@@ -31,6 +31,7 @@ test "a lost season is shown beside the winning schedule" {
     10 frost |                                   | leave [5]  sit [3]       0      5
     11 frost |                                   | leave [5]  sit [4]       0      5
     12       |                                   | HATCHED                  0      5
+    Type again for another season.
     """
 }
 

@@ -5,7 +5,7 @@ part nests
 import clock { random_id }
 import shared_state { SharedState, Table, Tx, Visitor }
 import tasks
-import ./dealer { Deal }
+import ./dealer { Deal, Level }
 import ./game { Bird, Move, Refusal }
 import ./replay
 import ./screen

@@ -11,7 +11,7 @@ fn paired(setup: Setup = samples.setup()) -> State {
   var state = State {}, tx = Tx.for_test()
   _ = state.connect()
   _ = state.connect()
-  state.open_nest(edit tx, ann, deal)
+  state.open_nest(edit tx, ann, :easy, deal)
   state.join(edit tx, bob, state.code_for(state.seat_of(ann).mate()))
   _ = state.take_outbox(ann)
   _ = state.take_outbox(bob)
@@ -24,7 +24,7 @@ fn State.code_for(self, seat: Seat) -> Text {
 
 test "a nest lasts until both players have left it, and then leaves nothing behind" {
   var state = paired(), tx = Tx.for_test()
-  state.open_nest(edit tx, ann, samples.deal())
+  state.open_nest(edit tx, ann, :easy, samples.deal())
   expect state.take_outbox(bob).text.starts_with("Your mate has gone")
   expect state.nests.size() == 2
 

@@ -64,11 +64,17 @@ fn run_command(player: Int, parsed: Command) {
   match parsed {
     :new(level) => {
       deal = deal_season(level)
-      shared_state.change(Shared, (state, tx) => state.open_nest(edit tx, player, deal))
+      shared_state.change(Shared, (state, tx) => state.open_nest(edit tx, player, level, deal))
     }
     :join(code) => shared_state.change(Shared, (state, tx) => state.join(edit tx, player, code))
     :play(move, times) => {
       shared_state.change(Shared, (state, tx) => state.play(edit tx, player, move, times))
+    }
+    :again(chosen) => {
+      last_level = shared_state.read(Shared, state => state.finished_level(player))
+      level = chosen else last_level
+      deal = deal_season(level)
+      shared_state.change(Shared, (state, tx) => state.play_again(edit tx, player, level, deal))
     }
     :look => shared_state.change(Shared, (state, tx) => state.look(edit tx, player))
     :rules => tell(player, command.rules)
