@@ -1,6 +1,6 @@
 // These tests run the real main on a simulated network and clock.
 import tasks
-import server/scenarios { checkpoint, send_sigterm, wait, write_bytes }
+import server/scenarios { checkpoint, close, send_sigterm, wait, write_bytes }
 
 fn with_server(scenario: fn()) {
   scenarios.run(main, settings: ["--listen", "127.0.0.1:8090"], scenario)
@@ -161,5 +161,27 @@ test "if both ask for another season at once, they get one" with scenarios {
     for at, name in names {
       expect (replies[at] + receive(name)).count("A new easy season begins.") == 1
     }
+  })
+}
+
+test "a player who is cut off comes back to the same hand by their own code" with scenarios {
+  with_server(() => {
+    invited = invitation(send("ann", "new easy\n"))
+    come_back = command_after(send("bob", invited), "your own code: ")
+    expect not send("ann", "sit\n").contains(come_back)
+    _ = receive("bob")
+    board = send("bob", "look\n")
+
+    close("bob")
+    expect receive("ann") == "Your mate has gone. Their seat is kept while you stay.\n"
+    expect send("ann's spy", invited).ends_with("No seat has that code.\n")
+    expect send("bob", come_back).ends_with("You are the male.\n{board}")
+
+    // This time the old connection is still open.
+    expect send("bob's phone", come_back).ends_with(board)
+    expect receive("bob") == "Another connection has taken your seat, using your code.\n"
+    expect send("bob", "leave\n").starts_with("You have no nest")
+    close("bob")
+    expect send("bob's phone", "leave\n").starts_with("You will leave")
   })
 }

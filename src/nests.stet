@@ -9,6 +9,9 @@ data Seat { nest: NestId, bird: Bird }
 
 fn Seat.mate(self) -> Seat { Seat { nest: @nest, bird: @bird.mate() } }
 
+// What a code is good for. An invitation works only once, since the mate knows it.
+data Pass { seat: Seat, is_invitation: Bool }
+
 // A bird that's missing from `players` has nobody connected to it.
 data Nest {
   level: Level,
@@ -34,17 +37,22 @@ pub fn State.open_nest(edit self, edit tx: Tx, player: Int, level: Level, deal: 
   seat = Seat { nest: NestId(@last_id), bird: :female }
   @nests.put(seat.nest, Nest { level, season: Season(deal) })
   @take_seat(edit tx, player, seat)
-  invitation = @issue_code(seat.mate())
+  @give_return_code(edit tx, seat)
+  invitation = @issue_code(Pass { seat: seat.mate(), is_invitation: true })
   @tell(edit tx, player, "Have your mate connect and type: join {invitation}")
   @show_season(edit tx, seat)
 }
 
 pub fn State.join(edit self, edit tx: Tx, player: Int, code: Str) {
-  seat = copy (@codes.get(code) else fail Rejection.unknown_code)
+  Pass { seat, is_invitation } = copy (@codes.get(code) else fail Rejection.unknown_code)
   if @players.at(player).seat?.nest == seat.nest { fail Rejection.own_nest }
 
-  @codes.remove(code)
   @take_seat(edit tx, player, seat)
+  if is_invitation {
+    @codes.remove(code)
+    @give_return_code(edit tx, seat)
+  }
+
   @show_season(edit tx, seat)
   @tell_seat(edit tx, seat.mate(), "Your mate is here.")
 }
@@ -93,6 +101,13 @@ fn State.seat_of(self, player: Int) -> Seat { @players.at(player).seat else fail
 
 fn State.take_seat(edit self, edit tx: Tx, player: Int, seat: Seat) {
   @leave_seat(edit tx, player)
+
+  // A player who comes back may do so before their old connection is known to be dead.
+  if @nests.at(seat.nest).players.get(seat.bird) is some(previous) {
+    @players.at_to_edit(previous).seat = none
+    @tell(edit tx, previous, "Another connection has taken your seat, using your code.")
+  }
+
   @nests.at_to_edit(seat.nest).players[seat.bird] = player
   @players.at_to_edit(player).seat = seat
   @tell(edit tx, player, "You are the {seat.bird.name}.")
@@ -107,15 +122,20 @@ fn State.leave_seat(edit self, edit tx: Tx, player: Int) {
     for code in nest.codes.values() { @codes.remove(code) }
     @nests.remove(seat.nest)
   } else {
-    @tell_seat(edit tx, seat.mate(), "Your mate has gone.")
+    @tell_seat(edit tx, seat.mate(), "Your mate has gone. Their seat is kept while you stay.")
   }
 }
 
-fn State.issue_code(edit self, seat: Seat) -> Text {
+fn State.give_return_code(edit self, edit tx: Tx, seat: Seat) {
+  code = @issue_code(Pass { seat, is_invitation: false })
+  @tell_seat(edit tx, seat, "If you're cut off, come back with your own code: join {code}")
+}
+
+fn State.issue_code(edit self, pass: Pass) -> Text {
   var code = random_code()
   while @codes.has(code) { code = random_code() }
-  @codes.put(code, seat)
-  @nests.at_to_edit(seat.nest).codes[seat.bird] = code
+  @codes.put(code, pass)
+  @nests.at_to_edit(pass.seat.nest).codes[pass.seat.bird] = code
   code
 }
 

@@ -25,7 +25,7 @@ data Player { outbox: Outbox = Outbox {}, seat: Seat? = none }
 pub type State {
   players: Table<Int, Player> = Table(),
   nests: Table<NestId, Nest> = Table(),
-  codes: Table<Text, Seat> = Table(),
+  codes: Table<Text, Pass> = Table(),
   last_id: Int = 0,
 }
 

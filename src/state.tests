@@ -75,3 +75,36 @@ test "until the end, a player is told the same whatever their mate holds" {
     expect (told[0] == told[1]) == (at < steps.size - 1)
   }
 }
+
+type Visit = reconnect | open | join(code: u8) | leave
+
+test "seats, nests and codes agree however players come and go" (visits: List<(u8, Visit)>) {
+  var state = State {}, tx = Tx.for_test()
+  var players = [state.connect(), state.connect(), state.connect()]
+  for (who, visit) in visits {
+    edit player = players[who % 3]
+    codes = state.codes.keys()
+    match visit {
+      :reconnect => {
+        state.disconnect(edit tx, player)
+        player = state.connect()
+      }
+      :open => state.open_nest(edit tx, player, :easy, samples.deal())
+      :join(_) if codes.is_empty() => {}
+      :join(code) => state.join(edit tx, player, codes[code % codes.size]) catch :own_nest {}
+      :leave => state.play(edit tx, player, :leave) catch _ {}
+    }
+
+    var seated = 0
+    for id in state.nests.keys() {
+      expect not state.nests.at(id).players.is_empty()
+      for bird, holder in state.nests.at(id).players {
+        expect state.seat_of(holder) == Seat { nest: id, bird }
+        seated += 1
+      }
+    }
+
+    expect state.players.count((_, each) => each.seat is not none) == seated
+    expect state.codes.size() == 2 * state.nests.size()
+  }
+}
