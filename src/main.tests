@@ -185,3 +185,15 @@ test "a player who is cut off comes back to the same hand by their own code" wit
     expect send("bob's phone", "leave\n").starts_with("You will leave")
   })
 }
+
+test "guessing codes is slowed, and a season in play carries on" with scenarios {
+  with_server(() => {
+    pair_up()
+    guessed = send("guesser", "join aaaa-aaaa-aaaa\n".repeat(600))
+    expect guessed.count("No seat has that code.") == 598
+    expect send("guesser", "new\n").starts_with("Too many deals and joins")
+    expect send("ann", "sit\n").starts_with("You will sit")
+    wait(1m)
+    expect send("guesser", "new easy\n").starts_with("You are the female.")
+  })
+}

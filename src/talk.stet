@@ -5,6 +5,7 @@ import net
 import shared_state
 import tasks
 import server/listener
+import server/rate
 import ./command { Command }
 import ./dealer { Deal, Level }
 import ./state { Shared }
@@ -14,6 +15,9 @@ const greeting = """
   Shifts on the Nest: a silent game for two ospreys.
   Type rules to learn it, new to build a nest, or help for all the commands.
   """
+
+// One address's allowance of commands that cost a search or try a code.
+const seating_rate = rate.Rate { name: "deals and joins", n: 600, per: 1m }
 
 pub const options: listener.Options = listener.Options {
   idle_timeout: 1h,  // A player may wait a long time for their mate.
@@ -36,6 +40,7 @@ fn tell(player: Int, lines: Str) {
 pub fn handle_connection(edit connection: listener.Connection) {
   player = shared_state.change(Shared, (state, _) => state.connect())
   presence = Presence { player }
+  address_key = "{connection.source()}"
   tell(player, greeting)
   loop {
     outbox = shared_state.change(Shared, (state, _) => state.take_outbox(presence.player))
@@ -51,6 +56,9 @@ pub fn handle_connection(edit connection: listener.Connection) {
 
     // People type these lines, so a slip doesn't cost them their connection.
     match command.parse(line) {
+      some(:new(_) | :again(_) | :join(_)) if not rate.spend(seating_rate, address_key, 1) => {
+        tell(player, "Too many deals and joins from your address. Try again in a minute.")
+      }
       some(parsed) => run_command(player, parsed) catch state.Rejection(rejection) {
         tell(player, state.explain(rejection))
       }
