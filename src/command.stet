@@ -45,6 +45,8 @@ pub const rules = """
   In each hour when neither of you sits, the eggs lose warmth for good: 1 in sun,
   2 in rain and 3 in frost.
 
+  The clock marks each hour: S sitting, ~ fishing, f feeding, - on the shore.
+
   Every season can be won. Afterward you'll see one way, beside what you did.
   """
 
