@@ -49,8 +49,17 @@ pub type Game {
   claim (@female.doing is none) == (@female.clock == @hour)
   claim (@male.doing is none) == (@male.clock == @hour)
   claim @fish >= 0 and @female.carrying >= 0 and @male.carrying >= 0
+  // Only a bird that's out on a trip has a catch, and there's room for one bird on the eggs.
+  claim @female.carrying == 0 or @female.doing is some(:fish(_))
+  claim @male.carrying == 0 or @male.doing is some(:fish(_))
+  claim @female.doing != :sit or @male.doing != :sit
 
 pub fn Game.new(setup: Setup) -> Game {
+  claim result.forecast == setup.forecast and result.hour == 0
+  claim result.warmth == setup.warmth and result.fish == setup.fish
+  claim result.female == Osprey { hand: setup.female, clock: 0, doing: none, carrying: 0 }
+  claim result.male == Osprey { hand: setup.male, clock: 0, doing: none, carrying: 0 }
+
   Game {
     forecast: setup.forecast,
     hour: 0,
@@ -66,6 +75,9 @@ pub fn Game.osprey(self, bird: Bird) -> read Osprey {
 }
 
 pub fn Game.outcome(self) -> Outcome? {
+  claim (result == :cold) == (@warmth == 0)
+  claim (result == :hatched) == (@warmth > 0 and @hour == 6 * @forecast.size)
+
   if @warmth == 0 { :cold } else if @hour == season_hours(@forecast) { :hatched } else { none }
 }
 
@@ -86,6 +98,18 @@ pub fn Game.turn(self) -> Bird? {
 pub fn Game.refusal(self, bird: Bird, move: Move) -> Refusal? {
   // The bird whose turn it is can always move, so a season never gets stuck.
   claim if @turn() == bird and move is :leave { result is none }
+
+  // These moves are allowed, and no others.
+  spec own = @osprey(bird).hand
+  claim (result is none)
+    == (@turn() == bird and match move {
+      :sit => own.hunger < 10 and @osprey(bird.mate()).doing != :sit
+      :fish(hours) => own.trips.any(trip => trip.hours == hours)
+        and own.hunger + hours <= 10
+        and @hour + hours <= 6 * @forecast.size
+      :feed => @fish > 0
+      :leave => true
+    })
 
   turn = @turn() else return :season_over
   if bird != turn { return :not_your_turn }
@@ -119,11 +143,34 @@ pub fn Game.play(edit self, bird: Bird, move: Move) {
   claim @osprey(bird.mate()).clock == (old self).osprey(bird.mate()).clock
   claim @osprey(bird.mate()).hand == (old self).osprey(bird.mate()).hand
 
+  claim @forecast == old @forecast and @hour >= old @hour
+
+  spec mate_before = (old self).osprey(bird.mate())
+  spec hand_before = (old self).osprey(bird).hand
+  claim is_later(@osprey(bird.mate()), mate_before, @hour)
+  claim if succeeds { is_hand_after(@osprey(bird).hand, hand_before, move) }
+
+  // The bird is doing this move, and carrying its catch, until the move's time is up.
+  spec caught = catch_of(hand_before, move)
+  claim if succeeds and @hour < @osprey(bird).clock {
+    @osprey(bird).doing == move and @osprey(bird).carrying == caught
+  }
+
+  // Fish come only from trips, and go only by feeding. One that isn't being carried is in the nest.
+  claim if succeeds {
+    all_fish(self) == all_fish(old self) + caught - (if move is :feed { 1 } else { 0 })
+  }
+
   // While either bird sits, the eggs lose nothing. Otherwise they lose each passing hour's chill.
-  spec is_covered = move is :sit or (old self).osprey(bird.mate()).doing == :sit
+  spec is_covered = move is :sit or mate_before.doing == :sit
   claim if is_covered { @warmth == old @warmth }
   claim if not is_covered {
     @warmth == max(old @warmth - total_chill(@forecast, old @hour, @hour), 0)
+  }
+
+  // The clock stops in the hour that the eggs go cold.
+  claim if not is_covered and @hour > old @hour {
+    total_chill(@forecast, old @hour, @hour - 1) < old @warmth
   }
 
   if @refusal(bird, move) is some(refusal) { fail refusal }
@@ -131,8 +178,15 @@ pub fn Game.play(edit self, bird: Bird, move: Move) {
   if move is :feed { @fish -= 1 }
   if bird is :female { @female.begin(move) } else { @male.begin(move) }
 
+  spec begun = self
   while @warmth > 0 and @hour < min(@female.clock, @male.clock) {
     invariant old @hour <= @hour
+    invariant is_later(@female, begun.female, @hour) and is_later(@male, begun.male, @hour)
+    invariant @fish + @female.carrying + @male.carrying == all_fish(begun)
+    invariant if not is_covered and @hour > old @hour {
+      total_chill(@forecast, old @hour, @hour - 1) < old @warmth
+    }
+
     invariant if @hour < min(@female.clock, @male.clock) {
       is_covered == (@female.doing == :sit or @male.doing == :sit)
     }
@@ -151,6 +205,37 @@ pub fn Game.play(edit self, bird: Bird, move: Move) {
     @fish += @female.land(@hour)
     @fish += @male.land(@hour)
   }
+}
+
+// What a move costs the bird that makes it.
+spec fn is_hand_after(after: Hand, before: Hand, move: Move) -> Bool {
+  hunger = match move {
+    :sit => before.hunger + 1
+    :fish(hours) => before.hunger + hours
+    :feed => max(before.hunger - before.meal, 0)
+    :leave => before.hunger
+  }
+
+  after.hunger == hunger
+    and after.meal == before.meal
+    and if move is :fish(hours) {
+      after.trips == before.trips.filter(trip => trip.hours != hours)
+    } else {
+      after.trips == before.trips
+    }
+}
+
+spec fn catch_of(hand: Hand, move: Move) -> Int {
+  :fish(hours) = move else return 0
+  at = hand.trips.find_where(trip => trip.hours == hours) else return 0
+  hand.trips[at].fish
+}
+
+spec fn all_fish(game: Game) -> Int { game.fish + game.female.carrying + game.male.carrying }
+
+// Time changes nothing about a bird, except to end its move.
+spec fn is_later(now: Osprey, earlier: Osprey, hour: Int) -> Bool {
+  now == if hour < earlier.clock { earlier } else { Osprey { ..earlier, doing: none, carrying: 0 } }
 }
 
 spec fn total_chill(forecast: Forecast, from: Int, to: Int) -> Int {
