@@ -53,6 +53,8 @@ pub type Game {
   claim @female.carrying == 0 or @female.doing is some(:fish(_))
   claim @male.carrying == 0 or @male.doing is some(:fish(_))
   claim @female.doing != :sit or @male.doing != :sit
+  claim @female.doing != :sit or @female.clock == @hour + 1
+  claim @male.doing != :sit or @male.clock == @hour + 1
 
 pub fn Game.new(setup: Setup) -> Game {
   claim result.forecast == setup.forecast and result.hour == 0
@@ -238,7 +240,7 @@ spec fn is_later(now: Osprey, earlier: Osprey, hour: Int) -> Bool {
   now == if hour < earlier.clock { earlier } else { Osprey { ..earlier, doing: none, carrying: 0 } }
 }
 
-spec fn total_chill(forecast: Forecast, from: Int, to: Int) -> Int {
+pub spec fn total_chill(forecast: Forecast, from: Int, to: Int) -> Int {
   claim result >= 0
   decreases max(to - from, 0)
 

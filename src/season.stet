@@ -1,7 +1,7 @@
 // A season in play: its deal, its moves so far, and what each bird may know about it.
 import ./cards { Forecast, Hand, Warmth }
 import ./dealer { Deal }
-import ./game { Bird, Game, Move, moves_with }
+import ./game { Bird, Game, Move, moves_with, total_chill }
 
 // A move, and the hour when it began. Both birds see every step.
 pub data Step { hour: Int, bird: Bird, move: Move }
@@ -14,6 +14,60 @@ pub fn step_during(steps: [Step], bird: Bird, hour: Int) -> Step? {
 }
 
 pub type Season { pub readonly deal: Deal, pub readonly game: Game, pub readonly steps: List<Step> }
+  claim @game.forecast == @deal.setup.forecast
+  // The eggs have lost the chill of each hour so far that has no sit in the record, and no more.
+  claim @game.warmth == max(@deal.setup.warmth - chill_unsat(@game.forecast, @steps, @game.hour), 0)
+  // Each move was made by the bird that had filled fewer hours, or on a tie by the female. It began
+  // as that bird's previous move ended.
+  claim every at, step in @steps { is_in_turn(@steps[..at], step) }
+  claim @game.female.clock == hours_filled(@steps, :female)
+  claim @game.male.clock == hours_filled(@steps, :male)
+  // The record has no move from the future, and has a sit for this hour just if a bird is sitting.
+  claim every step in @steps { step.hour <= @game.hour }
+  claim has_sit(@steps, @game.hour) == (@game.female.doing == :sit or @game.male.doing == :sit)
+
+spec fn has_sit(steps: [Step], hour: Int) -> Bool {
+  steps.any(step => step.move is :sit and step.hour == hour)
+}
+
+// Adds up the chill of the hours before `end` in which neither bird sat.
+spec fn chill_unsat(forecast: Forecast, steps: [Step], end: Int) -> Int {
+  claim result >= 0
+  decreases max(end, 0)
+
+  if end <= 0 { return 0 }
+  hour = end - 1
+  chill = if has_sit(steps, hour) { 0 } else { forecast.get(hour / 6)?.chill else 0 }
+  chill_unsat(forecast, steps, hour) + chill
+}
+
+spec fn hours_filled(steps: [Step], bird: Bird) -> Int {
+  steps.sum(step => if step.bird == bird { step.move.hours() } else { 0 })
+}
+
+spec fn is_in_turn(earlier: [Step], step: Step) -> Bool {
+  female = hours_filled(earlier, :female)
+  male = hours_filled(earlier, :male)
+  step.hour == min(female, male) and (step.bird == :female) == (female <= male)
+}
+
+// A move doesn't change what the hours before it cost.
+proof fn past_is_settled(forecast: Forecast, steps: [Step], step: Step, end: Int) {
+  require end <= step.hour
+  claim chill_unsat(forecast, steps + [step], end) == chill_unsat(forecast, steps, end)
+  decreases max(end, 0)
+
+  if end > 0 { past_is_settled(forecast, steps, step, end - 1) }
+}
+
+proof fn unsat_hours_add_up(forecast: Forecast, steps: [Step], from: Int, to: Int) {
+  require 0 <= from <= to and every hour in from..to { not has_sit(steps, hour) }
+  claim chill_unsat(forecast, steps, to)
+    == chill_unsat(forecast, steps, from) + total_chill(forecast, from, to)
+  decreases to - from
+
+  if from < to { unsat_hours_add_up(forecast, steps, from, to - 1) }
+}
 
 pub fn Season.new(deal: Deal) -> Season {
   // The pair play the very season that was checked.
@@ -32,6 +86,14 @@ pub fn Season.play(edit self, bird: Bird, move: Move) {
   hour = @game.hour
   @game.play(bird, move)
   @steps.push(Step { hour, bird, move })
+
+  proof past_is_settled(@game.forecast, old @steps, Step { hour, bird, move }, hour)
+  prove if not has_sit(@steps, hour) {
+    chill_unsat(@game.forecast, @steps, @game.hour)
+      == chill_unsat(@game.forecast, @steps, hour) + total_chill(@game.forecast, hour, @game.hour)
+  } by {
+    unsat_hours_add_up(@game.forecast, @steps, hour, @game.hour)
+  }
 }
 
 // All that one bird may know. Until the season is over, what a player is told comes from this.
