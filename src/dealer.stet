@@ -3,7 +3,7 @@ import random { Rng }
 import ./cards {
   Forecast, Hand, Setup, Trip, Warmth, Weather, max_hunger, max_trip_hours, season_hours,
 }
-import ./game { Game, Move }
+import ./game { Game, Move, game_after }
 import ./solver
 
 pub table Level | weather_cards: Size | trips: Size | warmth: Warmth | fish: u8 {
@@ -16,7 +16,7 @@ const weather_deck: List<Weather> = [:sun, :sun, :sun, :sun, :rain, :rain, :rain
 
 // A season, and a schedule that wins it. Only this module can make one.
 pub type Deal { pub readonly setup: Setup, pub readonly schedule: List<Move> }
-  claim wins(@setup, @schedule)
+  claim game_after(@setup, @schedule) is some(end) and end.outcome() == :hatched
 
 // Returns none unless the schedule wins.
 pub fn Deal.checked(setup: Setup, schedule: [Move]) -> Deal? {
@@ -25,8 +25,14 @@ pub fn Deal.checked(setup: Setup, schedule: [Move]) -> Deal? {
 
 // Plays a schedule by the same rules as the players, and says whether it hatches the eggs.
 fn wins(setup: Setup, schedule: [Move]) -> Bool {
+  claim if result {
+    game_after(setup, schedule) is some(end) and end.outcome() == :hatched
+  }
+
   var game = Game(setup)
-  for move in schedule {
+  for at, move in schedule {
+    invariant game_after(setup, schedule[..at]) == game
+
     bird = game.turn() else return false
     game.play(bird, move) catch _ { return false }
   }

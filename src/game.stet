@@ -209,6 +209,20 @@ pub fn Game.play(edit self, bird: Bird, move: Move) {
   }
 }
 
+// Returns the game after the bird whose turn it is has made this move, or none if it can't.
+pub fn Game.after(self, move: Move) -> Game? {
+  bird = try @turn()
+  var next = copy self
+  next.play(bird, move) catch _ { return none }
+  next
+}
+
+// The game that these moves lead to from the start of a season, or none if one of them is refused.
+pub spec fn game_after(setup: Setup, moves: [Move]) -> Game? {
+  last = moves.last() else return Game(setup)
+  (try game_after(setup, moves[..moves.size - 1])).after(last)
+}
+
 // What a move costs the bird that makes it.
 spec fn is_hand_after(after: Hand, before: Hand, move: Move) -> Bool {
   hunger = match move {

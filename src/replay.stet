@@ -1,7 +1,7 @@
 // What both players are shown once a season is over: both hands, and their own schedule beside the
 // one that the dealer checked.
 import ./cards { Hand, Setup, season_hours, weather_at }
-import ./game { Bird, Game, Move }
+import ./game { Bird, Game, Move, game_after }
 import ./screen
 import ./season { Season }
 
@@ -29,10 +29,19 @@ pub fn report(season: Season) -> Text? {
   if season.game.outcome() is none { none } else { compare(season) }
 }
 
+// Returns the pair's side of the replay, and then the dealer's.
+fn sides(season: Season) -> (Side, Side) {
+  claim result.0.end == season.game
+  claim result.1.end.outcome() == :hatched
+
+  setup = season.deal.setup
+  moves = season.steps.map(step => step.move)
+  (play_through(setup, moves), play_through(setup, season.deal.schedule))
+}
+
 fn compare(season: Season) -> Text {
   setup = season.deal.setup
-  played = play_through(setup, season.steps.map(step => step.move))
-  checked = play_through(setup, season.deal.schedule)
+  (played, checked) = sides(season)
   heading = Cells { female: "female", male: "male", nest: "fish warmth" }.text()
   var lines: List<Text> = [
     "",
@@ -82,9 +91,13 @@ fn reveal_hand(bird: Bird, hand: Hand) -> Text {
 }
 
 fn play_through(setup: Setup, moves: [Move]) -> Side {
+  claim game_after(setup, moves) == result.end
+
   var game = Game(setup), rows = List.filled(season_hours(setup.forecast) + 1, Cells {})
   rows[0].nest = nest_cell(game)
-  for move in moves {
+  for at, move in moves {
+    invariant game_after(setup, moves[..at]) == game
+
     bird = game.turn() else panic("a schedule ends with its season")
     hour = game.hour
     rows[hour].set(bird, "{screen.as_typed(move)} [{game.osprey(bird).hand.hunger}]")

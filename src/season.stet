@@ -1,7 +1,7 @@
 // A season in play: its deal, its moves so far, and what each bird may know about it.
 import ./cards { Forecast, Hand, Warmth }
 import ./dealer { Deal }
-import ./game { Bird, Game, Move, moves_with, total_chill }
+import ./game { Bird, Game, Move, game_after, moves_with, total_chill }
 
 // A move, and the hour when it began. Both birds see every step.
 pub data Step { hour: Int, bird: Bird, move: Move }
@@ -14,6 +14,8 @@ pub fn step_during(steps: [Step], bird: Bird, hour: Int) -> Step? {
 }
 
 pub type Season { pub readonly deal: Deal, pub readonly game: Game, pub readonly steps: List<Step> }
+  // The record, played from the deal, gives the game in play.
+  claim game_after(@deal.setup, @steps.map(step => step.move)) == @game
   claim @game.forecast == @deal.setup.forecast
   // The eggs have lost the chill of each hour so far that has no sit in the record, and no more.
   claim @game.warmth == max(@deal.setup.warmth - chill_unsat(@game.forecast, @steps, @game.hour), 0)
@@ -82,6 +84,9 @@ pub fn Season.play(edit self, bird: Bird, move: Move) {
   claim if succeeds {
     @steps == old @steps + [Step { hour: old @game.hour, bird, move }]
   }
+
+  claim if succeeds { (old @game).after(move) == @game }
+  claim @deal == old @deal
 
   hour = @game.hour
   @game.play(bird, move)
