@@ -1,4 +1,5 @@
 import ./game { Bird }
+import ./model { Model }
 import ./samples
 
 test "the check refuses a schedule that's short, long, illegal or cold" {
@@ -40,6 +41,17 @@ test "a deal fits its level, and its schedule goes fishing" {
     expect hand.trips.size == level.trips
     expect Set.of(hand.trips.map(trip => trip.hours)).size == level.trips
   }
+}
+
+test "a deal's schedule wins by the model's rules too" (level: Level, seed: Int) {
+  set_time_limit(120s)
+  dealt = deal(level, seed)
+  var model = Model(dealt.setup)
+  for move in dealt.schedule {
+    expect model.play(model.mover() else panic("the schedule outlasts its season"), move)
+  }
+
+  expect model.has_hatched()
 }
 
 test "each level is harder than the last, and none is hopeless or a sure thing" {

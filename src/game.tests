@@ -1,4 +1,6 @@
 import random
+import ./dealer { Level }
+import ./model { Model }
 import ./samples { after }
 
 test "the earliest bird moves, and the female on a tie" {
@@ -60,78 +62,16 @@ test "refusals" {
   expect after(samples.perfect[..11]).refusal(:male, :fish(7)) == :back_too_late
 }
 
-// A slow model of the rules, which keeps a diary of each bird's hours and works the rest out from
-// the two diaries. It calls nothing of the game's.
-data Diary { hand: Hand, hours: List<Move> = [], landings: List<(Int, Int)> = [] }
-data Model { setup: Setup, diaries: [Diary; 2] }
-
-// Returns the hour, and the eggs' warmth then.
-fn Model.now(self) -> (Int, Int) {
-  var hour = 0, warmth = Int(@setup.warmth)
-  while warmth > 0 and @diaries.all(diary => diary.hours.size > hour) {
-    if not @diaries.any(diary => diary.hours[hour] is :sit) {
-      warmth -= match @setup.forecast[hour / 6] {
-        :sun => 1
-        :rain => 2
-        :frost => 3
-      }
-    }
-
-    hour += 1
-  }
-
-  (hour, max(warmth, 0))
-}
-
-fn Model.fish(self) -> Int {
-  var fish = Int(@setup.fish)
-  for diary in @diaries {
-    fish += diary.landings.sum(((hour, count)) => if hour <= @now().0 { count } else { 0 })
-    fish -= diary.hours.count(move => move is :feed)
-  }
-
-  fish
-}
-
-fn Model.mover(self) -> Int? {
-  (hour, warmth) = @now()
-  if warmth == 0 or hour == 6 * @setup.forecast.size { return none }
-  @diaries.find_where(diary => diary.hours.size == hour)
-}
-
-// Returns false if the move isn't allowed.
-fn Model.play(edit self, mover: Int, move: Move) -> Bool {
-  now = @now().0
-  var diary = @diaries[mover], length = 1, hunger = Int(diary.hand.hunger)
-  match move {
-    :sit => {
-      if @diaries[1 - mover].hours.get(now) is some(:sit) { return false }
-      hunger += 1
-    }
-    :fish(hours) => {
-      at = diary.hand.trips.find_where(trip => trip.hours == hours) else return false
-      diary.landings.push((now + hours, diary.hand.trips.remove(at).fish))
-      length = hours
-      hunger += hours
-    }
-    :feed => {
-      if @fish() == 0 { return false }
-      hunger = max(hunger - diary.hand.meal, 0)
-    }
-    :leave => {}
-  }
-
-  if hunger > 10 or now + length > 6 * @setup.forecast.size { return false }
-  diary.hand.hunger = hunger
-  diary.hours.grow_by(length, move)
-  @diaries[mover] = diary
-  true
+fn expect_agreement(game: Game, model: Model) {
+  expect (game.hour, Int(game.warmth)) == model.now()
+  expect game.fish == model.fish()
+  expect game.female.hand == model.diaries[0].hand and game.male.hand == model.diaries[1].hand
 }
 
 test "a whole season matches the model" (forecast: Forecast, warmth: Warmth, fish: u8, seed: Int) {
   setup = Setup { ..samples.setup(), forecast, warmth, fish }
   var game = Game(setup), rng = random.new(seed)
-  var model = Model { setup, diaries: [Diary { hand: setup.female }, Diary { hand: setup.male }] }
+  var model = Model(setup)
   while model.mover() is some(mover) {
     bird = Bird.all[mover]
     expect game.turn() == bird
@@ -145,10 +85,40 @@ test "a whole season matches the model" (forecast: Forecast, warmth: Warmth, fis
       expect game.play(bird, move) fails _
     }
 
-    expect (game.hour, Int(game.warmth)) == model.now()
-    expect game.fish == model.fish()
-    expect game.female.hand == model.diaries[0].hand and game.male.hand == model.diaries[1].hand
+    expect_agreement(game, model)
   }
 
   expect game.outcome() == if model.now().1 == 0 { Outcome.cold } else { Outcome.hatched }
+}
+
+// At each turn this tries every move, and not just the one that the season goes on with.
+test "a dealt season matches the model" (level: Level, seed: Int) {
+  set_time_limit(120s)
+  deal = dealer.deal(level, seed)
+  var game = Game(deal.setup), model = Model(deal.setup)
+  for step in samples.stray_from(deal, seed).steps {
+    mover = Int(step.bird)
+    expect model.mover() == mover
+
+    var allowed = List<Move>()
+    for move in samples.any_moves {
+      expect game.refusal(step.bird.mate(), move) == :not_your_turn
+      var next_game = copy game, next_model = copy model
+      if next_model.play(mover, move) {
+        next_game.play(step.bird, move)
+        allowed.push(move)
+      } else {
+        expect next_game.play(step.bird, move) fails _
+      }
+
+      expect_agreement(next_game, next_model)
+    }
+
+    expect game.allowed_moves(step.bird) == allowed
+    game.play(step.bird, step.move)
+    expect model.play(mover, step.move)
+  }
+
+  expect model.mover() is none
+  expect (game.outcome() == :hatched) == model.has_hatched()
 }

@@ -1,4 +1,5 @@
-// A season that's small enough to follow by hand, for tests to share.
+// Seasons for tests to share. The sample is small enough to follow by hand.
+import random
 import ./cards { Hand, Setup, Trip }
 import ./dealer { Deal }
 import ./game { Game, Move }
@@ -56,3 +57,22 @@ pub fn season_after(moves: [Move]) -> Season {
 }
 
 pub fn after(moves: [Move]) -> Game { season_after(moves).game }
+
+// Every move that a hand could allow, and a trip on either side of those.
+pub const any_moves: List<Move> =
+  [Move.sit, :feed, :leave] + List.filled_by(8, i => Move.fish(i + 1))
+
+// Plays a whole season. Random moves alone soon lose, so it follows some of the dealer's schedule
+// first, or all of it.
+pub fn stray_from(dealt: Deal, seed: Int) -> Season {
+  var season = Season(dealt), rng = random.new(seed)
+  followed = rng.below(dealt.schedule.size + 10)
+  while season.game.turn() is some(bird) {
+    allowed = season.game.allowed_moves(bird)
+    at = season.steps.size
+    move = if at < followed { dealt.schedule[at] } else { allowed[rng.below(allowed.size)] }
+    season.play(bird, move) catch refusal { panic("{refusal}") }
+  }
+
+  season
+}
