@@ -1,3 +1,6 @@
+import ./command
+import ./dealer { Level }
+import ./model { Model }
 import ./samples { season_after }
 
 test "nothing is revealed before the end" {
@@ -54,4 +57,82 @@ test "the replay ends where the pair did, and fits 80 columns" (choices: [u8; 24
 
   expect play_through(samples.setup(), season.steps.map(step => step.move)).end == season.game
   expect report(season) is some(text) and text.lines().all(line => line.size <= 80)
+}
+
+// One hour of one side of a printed replay.
+data PrintedHour { birds: List<Text>, nest: List<Int> }
+
+fn read_hour(line: Str, side: Int) -> PrintedHour {
+  text = (line.split('|').get(side) else panic("a row has two sides")).pad_end(35)
+  PrintedHour {
+    birds: [text[1..12].trim(), text[12..23].trim()],
+    nest: text[23..].words().map(word => word.to_int() else panic("the nest isn't numbers")),
+  }
+}
+
+// Types a printed schedule into the model, as a player might, and checks every cell against it.
+fn follow(setup: Setup, lines: [Str], side: Int) -> Model {
+  var model = Model(setup)
+  for hour, line in lines {
+    PrintedHour { birds, nest } = read_hour(line, side)
+    (now, warmth) = model.now()
+    is_over = model.mover() is none
+    expect nest == if hour == now { [model.fish(), warmth] } else { List<Int>() }
+    if is_over and hour >= now {
+      ending = if hour > now { "" } else if warmth > 0 { "HATCHED" } else { "COLD" }
+      expect birds == [ending, ""]
+      continue
+    }
+
+    for mover, cell in birds {
+      diary = copy model.diaries[mover]
+      if hour < diary.hours.size {
+        expect cell == "~"
+        continue
+      }
+
+      (typed, hunger) = cell.cut('[')
+      :play(move, 1) = command.parse(typed) else panic("a cell doesn't show a move")
+      expect hunger == "{diary.hand.hunger}]"
+      expect model.mover() == mover and model.now().0 == hour
+      expect model.play(mover, move)
+    }
+  }
+
+  model
+}
+
+test "the printed replay has the pair's moves, and a schedule that wins" (level: Level, seed: Int) {
+  set_time_limit(120s)
+  season = samples.stray_from(dealer.deal(level, seed), seed)
+  setup = season.deal.setup
+  text = report(season) else panic("the season is over")
+  expect text.lines().all(line => line.size <= 80)
+
+  rows = text.lines().filter(line => line.has('|'))[2..]
+  expect rows.size == 6 * setup.forecast.size + 1
+  for hour, line in rows {
+    weather = setup.forecast.get(hour / 6)?.name else ""
+    expect line.cut('|').0.trim() == "{hour} {weather}".trim()
+  }
+
+  played = follow(setup, rows, 1)
+  for mover, bird in Bird.all {
+    made = season.steps.filter(step => step.bird == bird)
+    expect played.diaries[mover].hours
+      == made.flat_map(step => List.filled(step.move.hours(), step.move))
+  }
+
+  checked = follow(setup, rows, 2)
+  expect checked.has_hatched()
+
+  (hour, warmth) = played.now()
+  opening = if warmth == 0 {
+    "The eggs went cold at hour {hour}."
+  } else {
+    "The eggs hatch, with {warmth} warmth"
+  }
+
+  expect text.starts_with("\n{opening}")
+  expect text.contains("You matched the server.") == (warmth == checked.now().1)
 }
