@@ -134,6 +134,7 @@ pub fn Game.allowed_moves(self, bird: Bird) -> List<Move> {
 // Makes a move, and runs the clock until a bird is free again or the season is over.
 pub fn Game.play(edit self, bird: Bird, move: Move) {
   claim fails == ((old self).refusal(bird, move) is not none)
+  claim if fails reason { (old self).refusal(bird, move) == reason }
   claim if fails { identical(self, old self) }
   claim if succeeds { (old self).turn() == bird }
 

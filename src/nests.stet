@@ -61,18 +61,12 @@ pub fn State.join(edit self, edit tx: Tx, player: Int, code: Str) {
 pub fn State.play(edit self, edit tx: Tx, player: Int, move: Move, times: Int = 1) {
   seat = @seat_of(player)
   edit season = @nests.at_to_edit(seat.nest).season
-  views_before = Bird.all.map(bird => season.view(bird))
-  season.play(seat.bird, move) catch refusal { fail Rejection.illegal(refusal) }
-  for _ in 1..times {
-    season.play(seat.bird, move) catch _ { break }
+  news = telling.play(edit season, seat.bird, move, times) catch refusal {
+    fail Rejection.illegal(refusal)
   }
 
-  views_after = Bird.all.map(bird => season.view(bird))
-  report = replay.report(season)
-  for at, after in views_after {
-    listener = Seat { nest: seat.nest, bird: after.bird }
-    @tell_seat(edit tx, listener, screen.news(views_before[at], after))
-    if report is some(text) { @tell_seat(edit tx, listener, text) }
+  for bird in Bird.all {
+    @tell_seat(edit tx, Seat { nest: seat.nest, bird }, news.to(bird))
   }
 }
 
@@ -157,5 +151,5 @@ fn State.tell_seat(edit self, edit tx: Tx, seat: Seat, lines: Str) {
 
 fn State.show_season(edit self, edit tx: Tx, seat: Seat) {
   season = @nests.at(seat.nest).season
-  @tell_seat(edit tx, seat, replay.report(season) else screen.board(season.view(seat.bird)))
+  @tell_seat(edit tx, seat, telling.look(season, seat.bird))
 }

@@ -80,6 +80,7 @@ pub fn Season.new(deal: Deal) -> Season {
 
 pub fn Season.play(edit self, bird: Bird, move: Move) {
   claim fails == ((old @game).refusal(bird, move) is not none)
+  claim if fails reason { (old @game).refusal(bird, move) == reason }
   claim if fails { identical(self, old self) }
   claim if succeeds {
     @steps == old @steps + [Step { hour: old @game.hour, bird, move }]
@@ -98,6 +99,18 @@ pub fn Season.play(edit self, bird: Bird, move: Move) {
       == chill_unsat(@game.forecast, @steps, hour) + total_chill(@game.forecast, hour, @game.hour)
   } by {
     unsat_hours_add_up(@game.forecast, @steps, hour, @game.hour)
+  }
+}
+
+// Makes a move, and repeats it up to `times` in all while the rules allow it.
+pub fn Season.play_up_to(edit self, bird: Bird, move: Move, times: Int) {
+  claim fails == ((old @game).refusal(bird, move) is not none)
+  claim if fails reason { (old @game).refusal(bird, move) == reason }
+  claim if fails { identical(self, old self) }
+
+  @play(bird, move)
+  for _ in 1..times {
+    @play(bird, move) catch _ { break }
   }
 }
 

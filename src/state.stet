@@ -7,9 +7,9 @@ import shared_state { SharedState, Table, Tx, Visitor }
 import tasks
 import ./dealer { Deal, Level }
 import ./game { Bird, Move, Refusal }
-import ./replay
 import ./screen
 import ./season { Season }
+import ./telling
 
 const max_outbox_size = 64 << 10  // A player who falls further behind than this is disconnected.
 pub const output_added = tasks.Notify.new()

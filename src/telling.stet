@@ -1,0 +1,29 @@
+// What each player is told of a season. secrecy.stet proves that these two functions give away
+// nothing of a mate's hand, so the server shows a season only through them.
+import ./game { Bird, Move }
+import ./replay
+import ./screen
+import ./season { Season }
+
+pub data News { female: Text, male: Text }
+
+pub fn News.to(self, bird: Bird) -> Str {
+  if bird is :female { @female } else { @male }
+}
+
+// Returns the bird's board, or the replay if the season is over.
+pub fn look(season: Season, bird: Bird) -> Text {
+  replay.report(season) else screen.board(season.view(bird))
+}
+
+// Makes a move up to `times` in all, and returns what each bird is told of that.
+pub fn play(edit season: Season, bird: Bird, move: Move, times: Int) -> News {
+  female_before = season.view(:female)
+  male_before = season.view(:male)
+  season.play_up_to(bird, move, times)
+  ending = if replay.report(season) is some(report) { "\n{report}" } else { "" }
+  News {
+    female: screen.news(female_before, season.view(:female)) + ending,
+    male: screen.news(male_before, season.view(:male)) + ending,
+  }
+}
