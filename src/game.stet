@@ -242,7 +242,7 @@ spec fn is_hand_after(after: Hand, before: Hand, move: Move) -> Bool {
     }
 }
 
-spec fn catch_of(hand: Hand, move: Move) -> Int {
+pub spec fn catch_of(hand: Hand, move: Move) -> Int {
   :fish(hours) = move else return 0
   at = hand.trips.find_where(trip => trip.hours == hours) else return 0
   hand.trips[at].fish

@@ -6,6 +6,7 @@ import cli
 import net
 import tasks
 import server/listener
+import ./secrecy
 import ./state { Shared }
 import ./talk
 

@@ -87,6 +87,7 @@ pub fn Season.play(edit self, bird: Bird, move: Move) {
   }
 
   claim if succeeds { (old @game).after(move) == @game }
+  claim if succeeds { (old self).after(bird, move) == self }
   claim @deal == old @deal
 
   hour = @game.hour
@@ -107,11 +108,34 @@ pub fn Season.play_up_to(edit self, bird: Bird, move: Move, times: Int) {
   claim fails == ((old @game).refusal(bird, move) is not none)
   claim if fails reason { (old @game).refusal(bird, move) == reason }
   claim if fails { identical(self, old self) }
+  claim if succeeds { after_repeats(old self, bird, move, max(times, 1)) == self }
 
   @play(bird, move)
-  for _ in 1..times {
+  prove (old self).after(bird, move) == self
+  for made in 1..times {
+    invariant after_repeats(old self, bird, move, max(times, 1))
+      == after_repeats(self, bird, move, times - made)
+
     @play(bird, move) catch _ { break }
   }
+}
+
+pub spec fn after_repeats(season: Season, bird: Bird, move: Move, times: Int) -> Season? {
+  claim if result is some(end) { end.steps.size >= season.steps.size }
+  claim if result is some(end) and season.game.osprey(bird.mate()).doing is none {
+    end.game.osprey(bird.mate()).doing is none
+  }
+
+  decreases max(times, 0)
+
+  if times <= 0 or season.game.refusal(bird, move) is not none { return season }
+  after_repeats(try season.after(bird, move), bird, move, times - 1)
+}
+
+pub fn Season.after(self, bird: Bird, move: Move) -> Season? {
+  var next = copy self
+  next.play(bird, move) catch _ { return none }
+  next
 }
 
 // All that one bird may know. Until the season is over, what a player is told comes from this.
@@ -139,26 +163,4 @@ pub fn Season.view(self, bird: Bird) -> View {
     turn: @game.turn(),
     steps: @steps,
   }
-}
-
-// The two seasons may differ in the mate's hunger, meal, trips and catch, and in the schedule.
-// Neither looking nor trying a move that's refused can tell them apart.
-pub proof fn mates_hand_is_hidden(a: Season, b: Season, bird: Bird, move: Move) {
-  require a.steps == b.steps and a.game.forecast == b.game.forecast
-  require a.game.hour == b.game.hour and a.game.warmth == b.game.warmth
-  require a.game.fish == b.game.fish and a.game.osprey(bird) == b.game.osprey(bird)
-  require a.game.osprey(bird.mate()).clock == b.game.osprey(bird.mate()).clock
-  require a.game.osprey(bird.mate()).doing == b.game.osprey(bird.mate()).doing
-
-  claim a.view(bird) == b.view(bird)
-  claim a.game.refusal(bird, move) == b.game.refusal(bird, move)
-
-  prove every tried: Move { a.game.refusal(bird, tried) == b.game.refusal(bird, tried) }
-
-  filter_same(
-    moves_with(a.game.osprey(bird).hand),
-    tried => a.game.refusal(bird, tried) is none,
-    tried => b.game.refusal(bird, tried) is none,
-  )
-  prove a.game.allowed_moves(bird) == b.game.allowed_moves(bird)
 }
