@@ -59,6 +59,13 @@ pub fn State.join(edit self, edit tx: Tx, player: Int, code: Str) {
 
 // Makes a move, and repeats it up to `times` in all while the rules allow it.
 pub fn State.play(edit self, edit tx: Tx, player: Int, move: Move, times: Int = 1) {
+  // Each seat is told its own news, and nothing else.
+  claim before State.tell_seat(_, _, to, lines) {
+    last telling.play returned news and lines == news.to(to.bird)
+  }
+
+  claim never uses State.tell except [State.tell_seat]
+
   seat = @seat_of(player)
   edit season = @nests.at_to_edit(seat.nest).season
   news = telling.play(edit season, seat.bird, move, times) catch refusal {
@@ -150,6 +157,13 @@ fn State.tell_seat(edit self, edit tx: Tx, seat: Seat, lines: Str) {
 }
 
 fn State.show_season(edit self, edit tx: Tx, seat: Seat) {
+  claim before State.tell_seat(_, _, to, lines) {
+    to == seat
+      and last telling.look(_, bird) returned shown
+      and bird == seat.bird
+      and lines == shown
+  }
+
   season = @nests.at(seat.nest).season
   @tell_seat(edit tx, seat, telling.look(season, seat.bird))
 }

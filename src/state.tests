@@ -1,4 +1,5 @@
 import ./cards { Hand, Setup, Trip }
+import ./game { Game }
 import ./samples
 
 // The ids that `paired` gives the two players.
@@ -8,13 +9,18 @@ const bob = 2
 // Returns a state with Ann and Bob at the start of the sample season, and nothing left to send.
 fn paired(setup: Setup = samples.setup()) -> State {
   deal = Deal.checked(setup, samples.perfect) else panic("the sample schedule doesn't win")
+  var state = seated(deal)
+  _ = state.take_outbox(ann)
+  _ = state.take_outbox(bob)
+  state
+}
+
+fn seated(deal: Deal) -> State {
   var state = State {}, tx = Tx.for_test()
   _ = state.connect()
   _ = state.connect()
   state.open_nest(edit tx, ann, :easy, deal)
   state.join(edit tx, bob, state.code_for(state.seat_of(ann).mate()))
-  _ = state.take_outbox(ann)
-  _ = state.take_outbox(bob)
   state
 }
 
@@ -73,6 +79,74 @@ test "until the end, a player is told the same whatever their mate holds" {
     }
 
     expect (told[0] == told[1]) == (at < steps.size - 1)
+  }
+}
+
+// Returns a hand that can make any moves that this one can. Its trips catch more if `is_lucky`.
+fn better_hand(hand: Hand, is_lucky: Bool) -> Hand {
+  trips = List.filled_by(6, i => {
+    Trip { hours: i + 2, fish: if is_lucky { 4 } else { hand.trip(i + 2)?.fish else 1 } }
+  })
+
+  Hand { hunger: 0, meal: 10, trips }
+}
+
+// Returns a player's mail, without the lines that have random codes.
+fn State.heard_by(edit self, player: Int) -> List<Text> {
+  @take_outbox(player).text
+    .lines()
+    .filter(line => not line.contains(": join "))
+    .map(line => copy line)
+}
+
+test "in either seat of a dealt season, a player is told the same whatever their mate holds" (
+  level: Level,
+  seed: Int,
+  bird: Bird,
+  is_lucky: Bool,
+) {
+  set_time_limit(120s)
+  deal = dealer.deal(level, seed)
+  var setup = copy deal.setup
+  edit mates_hand = if bird is :female { setup.male } else { setup.female }
+  mates_hand = better_hand(mates_hand, is_lucky)
+  other_deal = Deal.checked(setup, deal.schedule) else panic("a better hand doesn't win")
+
+  var states = [seated(deal), seated(other_deal)], tx = Tx.for_test()
+  var season = Season(deal), listener = if bird is :female { ann } else { bob }
+  for step in samples.stray_from(deal, seed).steps {
+    for edit state in states {
+      state.look(edit tx, listener)
+      for move in samples.any_moves {
+        refusal = season.game.refusal(bird, move) else continue
+        expect state.play(edit tx, listener, move) fails :illegal(reason) and reason == refusal
+      }
+    }
+
+    expect states[0].heard_by(listener) == states[1].heard_by(listener)
+
+    // The player comes back on a new connection before each move.
+    returning = states.map(state => state.code_for(state.seat_of(listener)))
+    for at, edit state in states {
+      listener = state.connect()
+      state.join(edit tx, listener, returning[at])
+      mate = if bird is :female { bob } else { ann }
+      state.play(edit tx, if step.bird == bird { listener } else { mate }, step.move)
+      _ = state.take_outbox(mate)
+    }
+
+    season.play(step.bird, step.move)
+    has_other_catch_landed = season.steps.any(made => {
+      made.bird != bird
+        and made.end() <= season.game.hour
+        and made.move is :fish(hours)
+        and is_lucky
+        and Game(deal.setup).osprey(made.bird).hand.trip(hours)?.fish != 4
+    })
+
+    is_revealed = has_other_catch_landed or season.game.outcome() is not none
+    expect (states[0].heard_by(listener) != states[1].heard_by(listener)) == is_revealed
+    if is_revealed { return }
   }
 }
 
