@@ -6,14 +6,20 @@ SPEC.md is a brief, so these were decided without the owner.
 - **Does sitting warm the eggs up again?** Here it doesn't. The warmth that's left is the pair's score.
 - **Who moves on a tie?** Here it's always the female.
 - **What is "a season of cards"?** Here it's a row of weather cards that both players see, along with the trips in their hands.
+- **How silent does the game have to be?** Here a mate hears comings and goings (rule 5), so that nobody waits for a player who has gone. A pair who agree on a code could signal by those, by when they move, or by how they split up a run of sits. Whoever builds a nest could also take up her own invitation to see the other hand. None of that is prevented.
 
 ## Rules that must always hold
 1. Every season that we're dealt can be won with both hands visible, and the schedule that we're shown afterward wins it.
 2. The bird that's earliest on the clock moves next, and a tie always goes to the female.
 3. Our eggs lose warmth only during hours when neither of us is sitting.
-4. My mate isn't shown my hunger or my cards until the season is over, and nothing that I type reaches them but my moves.
-5. A move that's refused costs me nothing, and on my turn I always have a move.
-6. The replay shows what we really did.
+4. Until the season is over, my mate isn't shown my hunger, my meal, my cards or a catch that hasn't landed. They learn only what follows from my moves and my landed catches.
+5. My mate hears just these from me, and nothing else that I type or do reaches them:
+   - Each move that I make and what comes of it, followed by their own board, a line saying to wait, or the replay. The hours of one `sit 4` come as one message.
+   - "Your mate is here." for each `join` that takes my seat, even from my own connection that's still open.
+   - "Your mate has gone." when I give up my seat, by `new`, by joining another nest or because my connection ends. It never says which.
+   - The level and their own board, when my `again` starts a season after ours is over.
+6. A move that's refused costs me nothing, and on my turn I always have a move.
+7. The replay shows what we really did.
 
 ## Other rules
 - An easy season has 24 hours, 8 warmth, 2 fish in the nest and 4 trips in each hand. A normal one has 30, 7, 1 and 4, and a hard one 36, 5, 1 and 5.
@@ -22,7 +28,7 @@ SPEC.md is a brief, so these were decided without the owner.
 - A trip's length shows on the shared clock as it begins. Its catch stays private until it lands.
 - A trip that would run past the end of the season is refused. Hunger doesn't go below 0, so an early meal is partly wasted.
 - The season is lost as soon as warmth reaches 0, even in its last hour.
-- `sit 4` sits an hour at a time, and stops early when the turn passes or the bird is too hungry. The mate sees only the hours that were sat, so the number can't be used as a signal.
+- `sit 4` sits an hour at a time, and stops early when the turn passes or the bird is too hungry. The mate sees the hours that were sat, and not how many were asked for.
 - `abandon` means `leave`. Commands and codes ignore case, and a line that isn't a command is refused without hanging up.
 - The server's schedule wins, but may not be the warmest, so a pair can beat it.
 - Whoever builds a nest is the female, and may make her first move before her mate joins. An invitation works once.
