@@ -43,6 +43,58 @@ test "a deal fits its level, and its schedule goes fishing" {
   }
 }
 
+test "a shuffle has the numbers that its level promises" (level: Level, seed: Int) {
+  var rng = random.new(seed)
+  setup = shuffle(level, edit rng)
+  hours = season_hours(setup.forecast)
+  for hand in [setup.female, setup.male] {
+    expect (hours, Int(setup.warmth), Int(setup.fish), Int(hand.trips.size)) == match level {
+      :easy => (24, 8, 2, 4)
+      :normal => (30, 7, 1, 4)
+      :hard => (36, 5, 1, 5)
+    }
+
+    expect 2 <= hand.hunger <= 8 and 3 <= hand.meal <= 4
+    expect hand.trips.all(trip => (2 * trip.fish - trip.hours).abs() <= 1)
+
+    // The rules rely on this, since they spend every card of the length that's named.
+    expect Set.of(hand.trips.map(trip => trip.hours)).size == hand.trips.size
+  }
+}
+
+// Tries every way to sit, feed and leave.
+fn can_win_without_fishing(setup: Setup) -> Bool {
+  var waiting: List<Game> = [Game(setup)], seen = Set<List<Int>>()
+  while waiting.pop() is some(game) {
+    if game.outcome() == :hatched { return true }
+    for move in [Move.sit, :feed, :leave] {
+      next = game.after(move) else continue
+      var key: List<Int> = [next.warmth, next.fish]
+      for osprey in [next.female, next.male] {
+        key.extend([osprey.clock, osprey.hand.hunger, if osprey.doing == :sit { 1 } else { 0 }])
+      }
+
+      if seen.add(key) { waiting.push(next) }
+    }
+  }
+
+  false
+}
+
+test "no season is dealt that could be won without fishing" {
+  set_time_limit(120s)
+  expect not can_win_without_fishing(deal(:easy, each(0..20)).setup)
+}
+
+test "a season needs fishing if it's just one hour too long to sit out" {
+  // The birds can sit for 4 hours, and 4 more after the meal. That leaves 4 of the 12 uncovered.
+  hand = Hand { hunger: 8, meal: 4, trips: [] }
+  warmth: Warmth = each(4, 5)
+  setup = Setup { forecast: [:sun, :sun], warmth, fish: 1, female: hand, male: hand }
+  expect can_win_without_fishing(setup) == (warmth == 5)
+  expect needs_fishing(setup) == (warmth == 4)
+}
+
 test "a deal's schedule wins by the model's rules too" (level: Level, seed: Int) {
   set_time_limit(120s)
   dealt = deal(level, seed)
