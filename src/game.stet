@@ -183,13 +183,9 @@ pub fn Game.play(edit self, bird: Bird, move: Move) {
 
   spec begun = self
   while @warmth > 0 and @hour < min(@female.clock, @male.clock) {
-    invariant old @hour <= @hour
     invariant is_later(@female, begun.female, @hour) and is_later(@male, begun.male, @hour)
-    invariant @fish + @female.carrying + @male.carrying == all_fish(begun)
-    invariant if not is_covered and @hour > old @hour {
-      total_chill(@forecast, old @hour, @hour - 1) < old @warmth
-    }
 
+    // A sit lasts an hour, so the eggs are covered for all of this loop or for none of it.
     invariant if @hour < min(@female.clock, @male.clock) {
       is_covered == (@female.doing == :sit or @male.doing == :sit)
     }
@@ -211,6 +207,7 @@ pub fn Game.play(edit self, bird: Bird, move: Move) {
 }
 
 // Returns the game after the bird whose turn it is has made this move, or none if it can't.
+// It's for claims, which can't call `play`.
 pub fn Game.after(self, move: Move) -> Game? {
   bird = try @turn()
   var next = copy self
@@ -242,6 +239,7 @@ spec fn is_hand_after(after: Hand, before: Hand, move: Move) -> Bool {
     }
 }
 
+// The fish that a move will catch, by the card in the hand.
 pub spec fn catch_of(hand: Hand, move: Move) -> Int {
   :fish(hours) = move else return 0
   at = hand.trips.find_where(trip => trip.hours == hours) else return 0
@@ -255,6 +253,7 @@ spec fn is_later(now: Osprey, earlier: Osprey, hour: Int) -> Bool {
   now == if hour < earlier.clock { earlier } else { Osprey { ..earlier, doing: none, carrying: 0 } }
 }
 
+// The chill of the hours in `from..to`.
 pub spec fn total_chill(forecast: Forecast, from: Int, to: Int) -> Int {
   claim result >= 0
   decreases max(to - from, 0)

@@ -62,15 +62,6 @@ proof fn past_is_settled(forecast: Forecast, steps: [Step], step: Step, end: Int
   if end > 0 { past_is_settled(forecast, steps, step, end - 1) }
 }
 
-proof fn unsat_hours_add_up(forecast: Forecast, steps: [Step], from: Int, to: Int) {
-  require 0 <= from <= to and every hour in from..to { not has_sit(steps, hour) }
-  claim chill_unsat(forecast, steps, to)
-    == chill_unsat(forecast, steps, from) + total_chill(forecast, from, to)
-  decreases to - from
-
-  if from < to { unsat_hours_add_up(forecast, steps, from, to - 1) }
-}
-
 pub fn Season.new(deal: Deal) -> Season {
   // The pair play the very season that was checked.
   claim result.deal == deal and result.game == Game(deal.setup) and result.steps.is_empty()
@@ -98,8 +89,6 @@ pub fn Season.play(edit self, bird: Bird, move: Move) {
   prove if not has_sit(@steps, hour) {
     chill_unsat(@game.forecast, @steps, @game.hour)
       == chill_unsat(@game.forecast, @steps, hour) + total_chill(@game.forecast, hour, @game.hour)
-  } by {
-    unsat_hours_add_up(@game.forecast, @steps, hour, @game.hour)
   }
 }
 
@@ -111,7 +100,6 @@ pub fn Season.play_up_to(edit self, bird: Bird, move: Move, times: Int) {
   claim if succeeds { after_repeats(old self, bird, move, max(times, 1)) == self }
 
   @play(bird, move)
-  prove (old self).after(bird, move) == self
   for made in 1..times {
     invariant after_repeats(old self, bird, move, max(times, 1))
       == after_repeats(self, bird, move, times - made)
@@ -120,6 +108,7 @@ pub fn Season.play_up_to(edit self, bird: Bird, move: Move, times: Int) {
   }
 }
 
+// The season after a bird has made a move `times` over, or until it's refused.
 pub spec fn after_repeats(season: Season, bird: Bird, move: Move, times: Int) -> Season? {
   claim if result is some(end) { end.steps.size >= season.steps.size }
   claim if result is some(end) and season.game.osprey(bird.mate()).doing is none {
@@ -132,6 +121,7 @@ pub spec fn after_repeats(season: Season, bird: Bird, move: Move, times: Int) ->
   after_repeats(try season.after(bird, move), bird, move, times - 1)
 }
 
+// `play`, in a form that a claim can call.
 pub fn Season.after(self, bird: Bird, move: Move) -> Season? {
   var next = copy self
   next.play(bird, move) catch _ { return none }

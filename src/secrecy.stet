@@ -157,6 +157,7 @@ proof fn runs_stay_alike(
   claim if not is_over(end_a) { look_alike(end_a, end_b, bird) }
   decreases max(times.0, 0)
 
+  // The bird's own move is refused in both seasons or in neither.
   if mover == bird { mates_hand_is_hidden(a, b, bird, move) }
   if times.0 <= 0 or a.game.refusal(mover, move) is not none { return }
   prove times.1 > 0 and b.game.refusal(mover, move) is none
