@@ -1,5 +1,6 @@
 // Proves that until a season is over, nothing that a player is told of it depends on their mate's
 // hand, beyond the mate's moves and the catches that have landed. Nothing calls this code.
+import ./dealer { Deal }
 import ./game { Bird, Move, Refusal, catch_of, moves_with }
 import ./season { Season, after_repeats }
 import ./telling
@@ -15,6 +16,19 @@ spec fn look_alike(a: Season, b: Season, bird: Bird) -> Bool {
     and a.game.osprey(bird) == b.game.osprey(bird)
     and a.game.osprey(bird.mate()).clock == b.game.osprey(bird.mate()).clock
     and a.game.osprey(bird.mate()).doing == b.game.osprey(bird.mate()).doing
+}
+
+// Two seasons begin alike if they were dealt the same, apart from the mate's hand.
+pub proof fn seasons_begin_alike(a: Deal, b: Deal, bird: Bird) {
+  require a.setup.forecast == b.setup.forecast
+  require a.setup.warmth == b.setup.warmth and a.setup.fish == b.setup.fish
+  require if bird is :female {
+    a.setup.female == b.setup.female
+  } else {
+    a.setup.male == b.setup.male
+  }
+
+  claim look_alike(Season(a), Season(b), bird)
 }
 
 // Neither looking nor trying a move that's refused can tell them apart.
