@@ -164,6 +164,8 @@ fn State.show_season(edit self, edit tx: Tx, seat: Seat) {
       and lines == shown
   }
 
+  claim never uses State.tell except [State.tell_seat]
+
   season = @nests.at(seat.nest).season
   @tell_seat(edit tx, seat, telling.look(season, seat.bird))
 }
