@@ -182,3 +182,20 @@ test "seats, nests and codes agree however players come and go" (visits: List<(u
     expect state.codes.size() == 2 * state.nests.size()
   }
 }
+
+test "a refused move is explained in its own words, and tells nobody else" {
+  var state = paired(), tx = Tx.for_test()
+  state.play(edit tx, ann, :sit)
+  _ = state.take_outbox(ann)
+  (move, words) = each(
+    (Move.sit, "Your mate is already on the eggs."),
+    (Move.feed, "There's no fish in the nest."),
+    (Move.fish(2), "You hold no trip of that length."),
+    (Move.fish(7), "You're too hungry to last that long."),
+  )
+
+  expect state.play(edit tx, bob, move) fails rejection and explain(rejection) == words
+  expect not state.has_output(ann)
+}
+
+expect explain(:illegal(:back_too_late)) == "That trip would run past the end of the season."
