@@ -15,7 +15,7 @@ SPEC.md is a brief, so these were decided without the owner.
 4. Until the season is over, my mate isn't shown my hunger, my meal, my cards or a catch that hasn't landed. They learn only what follows from my moves and my landed catches.
 5. My mate hears just these from me, and nothing else that I type or do reaches them:
    - Each move that I make and what comes of it, followed by their own board, a line saying to wait, or the replay. The hours of one `sit 4` come as one message.
-   - "Your mate is here." for each `join` that takes my seat, even from my own connection that's still open.
+   - "Your mate is here." for each `join` that takes my seat, even if I'm still in it on another connection.
    - "Your mate has gone." when I give up my seat, by `new`, by joining another nest or because my connection ends. It never says which.
    - The level and their own board, when my `again` starts a season after ours is over.
 6. A move that's refused costs me nothing, and on my turn I always have a move.

@@ -36,16 +36,25 @@ Your hunger can't pass 10. In each hour when neither bird sits, the eggs lose th
 ## What's proved, checked and tested
 
 Proved of the game's rules, for every season and move:
-- Only the bird that's earliest on the clock can move, and a tie goes to the female.
-- The eggs lose no warmth while either bird sits. Otherwise they lose exactly the weather's chill for each hour that passes, down to 0.
+- Only the bird that's earliest on the clock can move, and a tie goes to the female. That holds of every move in the season's record.
+- The eggs have lost exactly the chill of the hours so far that have no sit in the record, down to 0. The clock stops in the hour that they go cold.
+- A move is allowed just when the rules say, and changes hunger and cards as in the table above. A catch lands as its trip ends, only feeding takes a fish away, and two birds never sit at once.
 - A refused move changes nothing, and the bird whose turn it is can always move.
-- The view that your board is drawn from, and the reason that a move is refused, don't depend on your mate's hunger, their cards or a catch that's still on its way. There's no replay until the season is over.
-- Each move that's made is added to the season's record, with its hour and its bird.
+- Each move that's made is added to the record, and the record, played from the deal, gives the game in play. The replay's two sides end in that game and in hatched eggs. The rows that it prints are only tested.
+
+Proved of what you're told, in either seat (src/secrecy.stet):
+- Until the season is over, the words that you get for a look, a refused move, your own move or your mate's don't depend on your mate's hunger, meal or cards, a catch that's still on its way, or the server's schedule. They depend on the moves that your mate made, but not on how many hours a `sit` asked for.
+- A move's news, and a board or replay, are addressed to the bird that they were made for. There's no replay until the season is over.
+- These proofs stop at the seat. Finding a connection's seat and season, delivering its mail and the server's other messages are only tested. Nothing checks what could be learned from timing.
+
+The proofs are about calls that return, so they don't rule out a panic. They take each weather's chill and each move's length from the code, and the model below has its own copy of those.
 
 Checked on every deal: the server plays its schedule through the players' own rules, and deals the season only if the eggs hatch. It's proved that no deal skips that check. That the search finds a schedule at all is only tested.
 
 Only tested:
-- Hunger, feeding, catches and which moves are refused, against a separate model of the rules.
-- The words of the board and the replay, that each goes to the right player, and that nothing else you type reaches your mate.
-- Pairing, coming back, players who act at once, the server's limits, and the levels' order of difficulty.
+- On dealt seasons at every level, a separate model of the rules agrees about each move that could be tried and the moves that you're offered. It wins by the server's schedule, and both sides of the printed replay match it cell by cell.
+- Your mate hears exactly what rule 5 in NOTES.md lists: your moves, your comings and goings, and a new season. Four connections send every kind of command, and all that the others receive is compared.
+- The wording of the board, the news and the refusals, and the hands that the replay shows.
+- The dealer's numbers, that a season can't be won without fishing, and the levels' order of difficulty.
+- Pairing, coming back, players who act at once, and the server's limits.
 - 250 pairs playing the longest season at once, on the built server.
