@@ -6,6 +6,8 @@ import ./command { Command }
 import ./game { Bird }
 import ./screen
 
+const gone = "Your mate has gone. Their seat is kept while you stay.\n"
+
 fn with_server(scenario: fn()) {
   scenarios.run(main, settings: ["--listen", "127.0.0.1:8090"], scenario)
 }
@@ -177,7 +179,7 @@ test "a player who is cut off comes back to the same hand by their own code" wit
     board = send("bob", "look\n")
 
     close("bob")
-    expect receive("ann") == "Your mate has gone. Their seat is kept while you stay.\n"
+    expect receive("ann") == gone
     expect send("ann's spy", invited).ends_with("No seat has that code.\n")
     expect send("bob", come_back).ends_with("You are the male.\n{board}")
 
@@ -187,6 +189,20 @@ test "a player who is cut off comes back to the same hand by their own code" wit
     expect send("bob", "leave\n").starts_with("You have no nest")
     close("bob")
     expect send("bob's phone", "leave\n").starts_with("You will leave")
+  })
+}
+
+test "a player who comes back is told if their mate went in the meantime" with scenarios {
+  with_server(() => {
+    opened = send("ann", "new easy\n")
+    _ = send("bob", invitation(opened))
+    _ = send("ann", "sit\n")
+
+    // Ann's connection has died unnoticed, so she never reads that Bob has gone.
+    _ = send("bob", "quit\n")
+    returned = send("ann's phone", command_after(opened, "your own code: "))
+    expect returned.contains("You are the female.\n{gone}")
+    expect returned.ends_with("Waiting for your mate.\n")
   })
 }
 
@@ -220,8 +236,6 @@ data Place { nest: Int, bird: Bird }
 
 // What the visitors know from their own replies. `codes` has the `join` line for every seat so far.
 data Guestbook { places: Map<Visitor, Place> = Map(), codes: List<(Text, Place)> = [] }
-
-const gone = "Your mate has gone. Their seat is kept while you stay.\n"
 
 fn line_for(command: Command) -> Text {
   match command {
