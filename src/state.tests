@@ -152,22 +152,25 @@ test "in either seat of a dealt season, a player is told the same whatever their
 
 type Visit = reconnect | open | join(code: u8) | leave
 
+fn State.pay_visit(edit self, edit tx: Tx, edit player: Int, visit: Visit) {
+  codes = @codes.keys()
+  match visit {
+    :reconnect => {
+      @disconnect(edit tx, player)
+      player = @connect()
+    }
+    :open => @open_nest(edit tx, player, :easy, samples.deal())
+    :join(_) if codes.is_empty() => {}
+    :join(code) => @join(edit tx, player, codes[code % codes.size]) catch :own_nest {}
+    :leave => @play(edit tx, player, :leave) catch _ {}
+  }
+}
+
 test "seats, nests and codes agree however players come and go" (visits: List<(u8, Visit)>) {
   var state = State {}, tx = Tx.for_test()
   var players = [state.connect(), state.connect(), state.connect()]
   for (who, visit) in visits {
-    edit player = players[who % 3]
-    codes = state.codes.keys()
-    match visit {
-      :reconnect => {
-        state.disconnect(edit tx, player)
-        player = state.connect()
-      }
-      :open => state.open_nest(edit tx, player, :easy, samples.deal())
-      :join(_) if codes.is_empty() => {}
-      :join(code) => state.join(edit tx, player, codes[code % codes.size]) catch :own_nest {}
-      :leave => state.play(edit tx, player, :leave) catch _ {}
-    }
+    state.pay_visit(edit tx, edit players[who % 3], visit)
 
     var seated = 0
     for id in state.nests.keys() {
@@ -180,6 +183,47 @@ test "seats, nests and codes agree however players come and go" (visits: List<(u
 
     expect state.players.count((_, each) => each.seat is not none) == seated
     expect state.codes.size() == 2 * state.nests.size()
+  }
+}
+
+type Whereabouts = invited | here | gone
+
+// What a line leads a player to think. Whoever takes a seat expects a mate, until told otherwise.
+fn whereabouts_in(line: Str) -> Whereabouts? {
+  if line.starts_with("You are the ") or line == "Your mate is here." { return :here }
+  if line.starts_with("Have your mate connect") { return :invited }
+  if line.starts_with("Your mate has gone.") { :gone } else { none }
+}
+
+test "a player can always tell from their own mail whether their mate is there" (
+  visits: [(u8, Visit); 40],
+) {
+  var state = State {}, tx = Tx.for_test()
+  var players = [state.connect(), state.connect(), state.connect()]
+  var beliefs = Map<Int, Whereabouts>(), ever_taken = List<Seat>()
+  for (who, visit) in visits {
+    state.pay_visit(edit tx, edit players[who % 3], visit)
+    taken = players.filter_map(player => state.players.at(player).seat)
+    for seat in taken { ever_taken.push_unique(seat) }
+    for player in players {
+      mail = state.take_outbox(player).text
+      seat = state.players.at(player).seat else continue
+      if mail.lines().filter_map(whereabouts_in).last() is some(told) { beliefs[player] = told }
+
+      truth: Whereabouts = if taken.has(seat.mate()) {
+        :here
+      } else if ever_taken.has(seat.mate()) {
+        :gone
+      } else {
+        :invited
+      }
+
+      expect beliefs.get(player) == truth
+
+      // The code for a mate's seat is shown just as an invitation, and never once it's their own.
+      is_inviting = mail.contains("You are the ") and truth is :invited
+      expect mail.contains(state.code_for(seat.mate())) == is_inviting
+    }
   }
 }
 
