@@ -16,10 +16,11 @@ SPEC.md is a brief, so these were decided without the owner.
 5. My mate hears just these from me, and nothing else that I type or do reaches them:
    - Each move that I make and what comes of it, followed by their own board, a line saying to wait, or the replay. The hours of one `sit 4` come as one message.
    - "Your mate is here." for each `join` that takes my seat, even if I'm still in it on another connection.
-   - "Your mate has gone." when I give up my seat, by `new`, by joining another nest or because my connection ends. It never says which.
+   - "Your mate has gone." when I give up my seat, by `new`, by joining another nest or because my connection ends. It never says which. They hear it again if they come back while I'm away.
    - The level and their own board, when my `again` starts a season after ours is over.
 6. A move that's refused costs me nothing, and on my turn I always have a move.
 7. The replay shows what we really did.
+8. I'm told when my mate's seat is empty, even if it emptied while I was cut off.
 
 ## Other rules
 - An easy season has 24 hours, 8 warmth, 2 fish in the nest and 4 trips in each hand. A normal one has 30, 7, 1 and 4, and a hard one 36, 5, 1 and 5.
@@ -33,6 +34,6 @@ SPEC.md is a brief, so these were decided without the owner.
 - The server's schedule wins, but may not be the warmest, so a pair can beat it.
 - Whoever builds a nest is the female, and may make her first move before her mate joins. An invitation works once.
 - After a season, `look` shows the replay again, and either player's `again` starts the next for both, at the same level unless it names one.
-- Each player has a private code that takes their seat back, even from a connection that's still open. A nest closes when nobody is at it. `new`, or joining another nest, gives up the seat that you had.
+- Each player has a private code that takes their seat back, even from a connection that's still open. If nobody has joined her yet, a builder who comes back is shown the invitation again. A nest closes when nobody is at it. `new`, or joining another nest, gives up the seat that you had.
 - A connection ends after an hour without input, a line of over 256 bytes, or when 64 KB of output has backed up at the server.
 - One address may send `new`, `again` and `join` 600 times a minute in all.

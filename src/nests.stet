@@ -38,8 +38,8 @@ pub fn State.open_nest(edit self, edit tx: Tx, player: Int, level: Level, deal: 
   @nests.put(seat.nest, Nest { level, season: Season(deal) })
   @take_seat(edit tx, player, seat)
   @give_return_code(edit tx, seat)
-  invitation = @issue_code(Pass { seat: seat.mate(), is_invitation: true })
-  @tell(edit tx, player, "Have your mate connect and type: join {invitation}")
+  _ = @issue_code(Pass { seat: seat.mate(), is_invitation: true })
+  @tell_if_alone(edit tx, seat)
   @show_season(edit tx, seat)
 }
 
@@ -53,6 +53,7 @@ pub fn State.join(edit self, edit tx: Tx, player: Int, code: Str) {
     @give_return_code(edit tx, seat)
   }
 
+  @tell_if_alone(edit tx, seat)
   @show_season(edit tx, seat)
   @tell_seat(edit tx, seat.mate(), "Your mate is here.")
 }
@@ -123,8 +124,23 @@ fn State.leave_seat(edit self, edit tx: Tx, player: Int) {
     for code in nest.codes.values() { @codes.remove(code) }
     @nests.remove(seat.nest)
   } else {
-    @tell_seat(edit tx, seat.mate(), "Your mate has gone. Their seat is kept while you stay.")
+    @tell_if_alone(edit tx, seat.mate())
   }
+}
+
+// If the other seat is empty, tells a player that their mate has gone, or has yet to be invited in.
+fn State.tell_if_alone(edit self, edit tx: Tx, seat: Seat) {
+  nest = @nests.at(seat.nest)
+  if nest.players.has(seat.bird.mate()) { return }
+
+  code = nest.codes.get(seat.bird.mate()) else panic("each seat has a code")
+  notice = if @codes.at(code).is_invitation {
+    "Have your mate connect and type: join {code}"
+  } else {
+    "Your mate has gone. Their seat is kept while you stay."
+  }
+
+  @tell_seat(edit tx, seat, notice)
 }
 
 fn State.give_return_code(edit self, edit tx: Tx, seat: Seat) {
