@@ -60,6 +60,17 @@ pub fn State.join(edit self, edit tx: Tx, player: Int, code: Str) {
 
 // Makes a move, and repeats it up to `times` in all while the rules allow it.
 pub fn State.play(edit self, edit tx: Tx, player: Int, move: Move, times: Int = 1) {
+  // A player moves only their own bird, and a refusal reaches them just as the rules gave it.
+  claim before telling.play(_, bird, made, asked) {
+    last State.seat_of(_, mover) returned own
+      and mover == player
+      and bird == own.bird
+      and made == move
+      and asked == times
+  }
+
+  claim every telling.play failed refusal { fails Rejection.illegal(refusal) }
+
   // Each seat is told its own news, and nothing else.
   claim before State.tell_seat(_, _, to, lines) {
     last telling.play returned news and lines == news.to(to.bird)
