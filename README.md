@@ -36,16 +36,17 @@ Your hunger can't pass 10. In each hour when neither bird sits, the eggs lose th
 ## What's proved, checked and tested
 
 Proved of the game's rules, for every season and move:
-- Only the bird that's earliest on the clock can move, and a tie goes to the female. That holds of every move in the season's record.
+- Only the bird that's earliest on the clock can move, and a tie goes to the female. That holds of every move in the season's record. You can move only the bird whose seat you have.
 - The eggs have lost exactly the chill of the hours so far that have no sit in the record, down to 0. The clock stops in the hour that they go cold.
 - A move is allowed just when the rules say, and changes hunger and cards as in the table above. A catch lands as its trip ends, only feeding takes a fish away, and two birds never sit at once.
 - A refused move changes nothing, and the bird whose turn it is can always move.
-- Each move that's made is added to the record, and the record, played from the deal, gives the game in play. The replay's two sides end in that game and in hatched eggs. The rows that it prints are only tested.
+- Each move that's made is added to the record, and the record, played from the deal, gives the game in play. In the replay, your side ends where you did, and the server's ends in hatched eggs. What the replay prints, including its verdict, is only tested.
 
 Proved of what you're told, in either seat (src/secrecy.stet):
 - Until the season is over, the words that you get for a look, a refused move, your own move or your mate's don't depend on your mate's hunger, meal or cards, a catch that's still on its way, or the server's schedule. They depend on the moves that your mate made, but not on how many hours a `sit` asked for.
 - A move's news, and a board or replay, are addressed to the bird that they were made for. There's no replay until the season is over.
-- These proofs stop at the seat. Finding a connection's seat and season, delivering its mail and the server's other messages are only tested. Nothing checks what could be learned from timing.
+
+All of these proofs stop at the seat. Reading your command, finding your seat and season, delivering your mail and the server's other messages are only tested. Nothing checks what a mate could work out from timing, or from knowing the deck.
 
 The proofs are about calls that return, so they don't rule out a panic. They take each weather's chill and each move's length from the code, and the model below has its own copy of those.
 
@@ -56,5 +57,6 @@ Only tested:
 - Your mate hears exactly what rule 5 in NOTES.md lists: your moves, your comings and goings, and a new season. Four connections send every kind of command, and all that the others receive is compared.
 - The wording of the board, the news and the refusals, and the hands that the replay shows.
 - The dealer's numbers, that a season can't be won without fishing, and the levels' order of difficulty.
+- You're told when your mate's seat is empty, however the two of you come and go.
 - Pairing, coming back, players who act at once, and the server's limits.
 - 250 pairs playing the longest season at once, on the built server.
