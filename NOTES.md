@@ -6,7 +6,12 @@ SPEC.md is a brief, so these were decided without the owner.
 - **Does sitting warm the eggs up again?** Here it doesn't. The warmth that's left is the pair's score.
 - **Who moves on a tie?** Here it's always the female.
 - **What is "a season of cards"?** Here it's a row of weather cards that both players see, along with the trips in their hands.
-- **How silent does the game have to be?** Here a mate hears comings and goings (rule 5), so that nobody waits for a player who has gone. A pair who agree on a code could signal by those, by when they move, or by how they split up a run of sits. Whoever builds a nest could also take up her own invitation to see the other hand. None of that is prevented.
+- **How silent does the game have to be?** Here a mate hears comings and goings (rule 5), so that nobody waits for a player who has gone. A pair who agree on a code could signal by those, by when they move, or by how they split up a run of sits. None of that is prevented.
+- **Does a builder have to be trusted?** Here she does. She can take up her own invitation, see the other hand, and give her mate the male's own code as if it were the invitation. She can then take that seat whenever she likes, in later seasons too. Changing a code at each use would end that, but not her first look, and a player who missed the new code would be locked out.
+- **Should an empty nest be kept for a while?** Here it closes at once. So a builder who is cut off before her mate joins, or a pair who are both cut off, lose the season, though each was told "If you're cut off, come back with your own code". Keeping nests would need a limit on their age and number.
+- **Should waiting for a mate count as being quiet?** Here it does. A player who types nothing for an hour is hung up on, even on their mate's turn. Their code still works while the mate stays.
+- **Should `again` wait for both players?** Here it doesn't. A player who is cut off as a season ends never sees its replay, if their mate starts the next one first.
+- **Should every catch be a surprise?** Here trips of 2, 4 and 6 hours always catch 1, 2 and 3 fish, so a mate who knows the deck can tell those from their length. Only odd lengths vary.
 
 ## Rules that must always hold
 1. Every season that we're dealt can be won with both hands visible, and the schedule that we're shown afterward wins it.
@@ -26,7 +31,7 @@ SPEC.md is a brief, so these were decided without the owner.
 - An easy season has 24 hours, 8 warmth, 2 fish in the nest and 4 trips in each hand. A normal one has 30, 7, 1 and 4, and a hard one 36, 5, 1 and 5.
 - A bird starts with hunger from 2 to 8. Its trips take 2 to 7 hours, no two the same, and catch about a fish for each two hours.
 - No season is dealt that could be won without fishing.
-- A trip's length shows on the shared clock as it begins. Its catch stays private until it lands.
+- A trip's length shows on the shared clock as it begins. Its catch isn't shown until it lands.
 - A trip that would run past the end of the season is refused. Hunger doesn't go below 0, so an early meal is partly wasted.
 - The season is lost as soon as warmth reaches 0, even in its last hour.
 - `sit 4` sits an hour at a time, and stops early when the turn passes or the bird is too hungry. The mate sees the hours that were sat, and not how many were asked for.
@@ -35,5 +40,5 @@ SPEC.md is a brief, so these were decided without the owner.
 - Whoever builds a nest is the female, and may make her first move before her mate joins. An invitation works once.
 - After a season, `look` shows the replay again, and either player's `again` starts the next for both, at the same level unless it names one.
 - Each player has a private code that takes their seat back, even from a connection that's still open. If nobody has joined her yet, a builder who comes back is shown the invitation again. A nest closes when nobody is at it. `new`, or joining another nest, gives up the seat that you had.
-- A connection ends after an hour without input, a line of over 256 bytes, or when 64 KB of output has backed up at the server.
+- A connection ends after an hour without input, a line of over 256 bytes, a minute of not reading what's waiting to be sent, or when 64 KB of output has backed up at the server.
 - One address may send `new`, `again` and `join` 600 times a minute in all.
