@@ -70,6 +70,8 @@ fn command_after(reply: Str, label: Str) -> Text {
 
 fn invitation(reply: Str) -> Text { command_after(reply, "connect and type: ") }
 
+fn own_code(reply: Str) -> Text { command_after(reply, "your own code: ") }
+
 test "one player builds a nest, and another joins it by its code" with scenarios {
   with_server(() => {
     expect send("ann", "look\n").ends_with("You have no nest yet. Type new, or join and a code.\n")
@@ -173,7 +175,7 @@ test "if both ask for another season at once, they get one" with scenarios {
 test "a player who is cut off comes back to the same hand by their own code" with scenarios {
   with_server(() => {
     invited = invitation(send("ann", "new easy\n"))
-    come_back = command_after(send("bob", invited), "your own code: ")
+    come_back = own_code(send("bob", invited))
     expect not send("ann", "sit\n").contains(come_back)
     _ = receive("bob")
     board = send("bob", "look\n")
@@ -200,9 +202,27 @@ test "a player who comes back is told if their mate went in the meantime" with s
 
     // Ann's connection has died unnoticed, so she never reads that Bob has gone.
     _ = send("bob", "quit\n")
-    returned = send("ann's phone", command_after(opened, "your own code: "))
+    returned = send("ann's phone", own_code(opened))
     expect returned.contains("You are the female.\n{gone}")
     expect returned.ends_with("Waiting for your mate.\n")
+  })
+}
+
+// Opens a new connection, and returns the reply to its first line.
+fn call_in(connection: Str, line: Str) -> Text {
+  expect receive(connection).starts_with("Shifts on the Nest")
+  send(connection, line)
+}
+
+test "a builder who is cut off alone gets her seat, invitation and board back" with scenarios {
+  with_server(() => {
+    opened = send("ann", "new easy\n")
+    _ = send("ann", "sit\n")
+    board = send("ann", "look\n")
+    close("ann")
+    wait(14m)
+    expect call_in("ann", own_code(opened))
+      == "You are the female.\nHave your mate connect and type: {invitation(opened)}{board}"
   })
 }
 
@@ -315,7 +335,7 @@ fn Guestbook.take_place(
     @codes.push((invitation(reply), Place { ..place, bird: :male }))
   }
 
-  if reply.contains("own code: ") { @codes.push((command_after(reply, "own code: "), place)) }
+  if reply.contains("own code: ") { @codes.push((own_code(reply), place)) }
   if @holder(place) is some(displaced) {
     due[displaced] = "Another connection has taken your seat, using your code.\n"
     @places.swap_remove(displaced)
