@@ -8,12 +8,12 @@ import ./screen
 
 const gone = "Your mate has gone. Their seat is kept while you stay.\n"
 
-fn with_server(scenario: fn()) {
+pub fn with_server(scenario: fn()) {
   scenarios.run(main, settings: ["--listen", "127.0.0.1:8090"], scenario)
 }
 
 // Sends text on the named connection, which stays open, and returns what arrives within a second.
-fn send(connection: Str, text: Str) -> Text {
+pub fn send(connection: Str, text: Str) -> Text {
   write_bytes(connection, text, 1s).bytes().utf8_lossy()
 }
 
@@ -68,9 +68,9 @@ fn command_after(reply: Str, label: Str) -> Text {
   "{rest.cut('\n').0}\n"
 }
 
-fn invitation(reply: Str) -> Text { command_after(reply, "connect and type: ") }
+pub fn invitation(reply: Str) -> Text { command_after(reply, "connect and type: ") }
 
-fn own_code(reply: Str) -> Text { command_after(reply, "your own code: ") }
+pub fn own_code(reply: Str) -> Text { command_after(reply, "your own code: ") }
 
 test "one player builds a nest, and another joins it by its code" with scenarios {
   with_server(() => {
@@ -240,7 +240,7 @@ test "guessing codes is slowed, and a season in play carries on" with scenarios 
 
 // The rest of this file checks all that one connection can make any other hear.
 
-type Visitor = ann | bob | cy | di
+pub type Visitor = ann | bob | cy | di
 
 type Deed =
   | send(Command)
@@ -252,7 +252,7 @@ type Deed =
   | hang_up
 
 // A nest is known by its number.
-data Place { nest: Int, bird: Bird }
+pub data Place { nest: Int, bird: Bird }
 
 // What the visitors know from their own replies. `codes` has the `join` line for every seat so far.
 data Guestbook { places: Map<Visitor, Place> = Map(), codes: List<(Text, Place)> = [] }
@@ -361,7 +361,7 @@ fn news_for_mate(reply: Str, shown: Str) -> Text {
   "Your mate{events.join("\n").trim_prefix("You")}\n{ending}"
 }
 
-fn reconnect(visitor: Visitor) {
+pub fn reconnect(visitor: Visitor) {
   close(visitor.name)
   expect receive(visitor.name).starts_with("Shifts on the Nest")
 }

@@ -1,0 +1,141 @@
+// Players come, go, play and wait at random on the real main. What each finds on coming back is
+// compared with a log of what they had all been shown.
+import server/scenarios { wait, write_bytes }
+import ./game { Bird }
+import ./main { Place, Visitor, invitation, own_code, reconnect, send, with_server }
+
+type Minutes = Int where 1 <= it <= 16
+type Exit = quit | flood | hang_up
+
+type Event =
+  | build
+  | use_own_code
+  | use_any_code(which: u8)
+  | go(Exit)
+  | all_go(Exit, Minutes)
+  | wait(Minutes)
+  | move
+
+data LoggedCode { line: Text, place: Place, is_invitation: Bool, is_spent: Bool = false }
+
+// `shown` has what `look` has given each bird since the last move.
+data LoggedNest { minutes_empty: Int = 0, shown: Map<Bird, Text> = Map() }
+
+// A Place's nest is an index in `nests`.
+data Logbook {
+  nests: List<LoggedNest> = [],
+  codes: List<LoggedCode> = [],
+  places: Map<Visitor, Place> = Map(),
+  own_codes: Map<Visitor, Int> = Map(),  // each one's latest, as an index in `codes`
+}
+
+// Returns the reply to a line, without any mail that came before it. It's quick enough that a
+// run's talk takes under a minute in all, so the log can count time by its waits alone.
+fn ask(visitor: Visitor, line: Str) -> Text {
+  _ = write_bytes(visitor.name, "", 10ms)
+  send(visitor.name, line)
+}
+
+fn Logbook.note_own_code(edit self, visitor: Visitor, place: Place, reply: Str) {
+  @own_codes[visitor] = @codes.size
+  @codes.push(LoggedCode { line: own_code(reply), place, is_invitation: false })
+}
+
+fn Logbook.build(edit self, visitor: Visitor) {
+  reply = ask(visitor, "new easy\n")
+  place = Place { nest: @nests.size, bird: :female }
+  @nests.push(LoggedNest {})
+  @places[visitor] = place
+  @note_own_code(visitor, place, reply)
+  mate = Place { ..place, bird: :male }
+  @codes.push(LoggedCode { line: invitation(reply), place: mate, is_invitation: true })
+}
+
+fn Logbook.use_code(edit self, visitor: Visitor, at: Int) {
+  code = copy @codes[at]
+  reply = ask(visitor, code.line)
+  if code.is_spent or @nests[code.place.nest].minutes_empty >= 15 {
+    expect reply == "No seat has that code.\n"
+    return
+  }
+
+  if @places.get(visitor)?.nest == code.place.nest {
+    expect reply == "You're already at that nest.\n"
+    return
+  }
+
+  expect reply.cut('\n').0 == "You are the {code.place.bird.name}."
+  expect reply.ends_with(ask(visitor, "look\n"))
+  @places.retain((_, place) => place != code.place)
+  @places[visitor] = code.place
+  @nests[code.place.nest].minutes_empty = 0
+  if code.is_invitation {
+    @codes[at].is_spent = true
+    @note_own_code(visitor, code.place, reply)
+  }
+}
+
+fn Logbook.go(edit self, visitor: Visitor, exit: Exit) {
+  match exit {
+    :quit => _ = ask(visitor, "quit\n")
+    :flood => _ = ask(visitor, "a".repeat(300))
+    :hang_up => {}
+  }
+
+  reconnect(visitor)
+  @places.swap_remove(visitor)
+}
+
+fn Logbook.wait(edit self, minutes: Minutes) {
+  wait(1m * minutes)
+  for number, edit nest in @nests {
+    if not @places.any((_, place) => place.nest == number) { nest.minutes_empty += minutes }
+  }
+}
+
+fn Logbook.move(edit self, visitor: Visitor) {
+  place = copy (@places.get(visitor) else return)
+  if ask(visitor, "leave\n").starts_with("You will") { @nests[place.nest].shown.clear() }
+}
+
+fn Logbook.act(edit self, visitor: Visitor, event: Event) {
+  match event {
+    :build => @build(visitor)
+    :use_own_code => if @own_codes.get(visitor) is some(at) { @use_code(visitor, at) }
+    :use_any_code(which) => @use_code(visitor, which % @codes.size)
+    :go(exit) => @go(visitor, exit)
+    :all_go(exit, minutes) => {
+      for seated in @places.keys() { @go(seated, exit) }
+      @wait(minutes)
+    }
+    :wait(minutes) => @wait(minutes)
+    :move => @move(visitor)
+  }
+
+  for each in Visitor.all { @look(each) }
+}
+
+fn Logbook.look(edit self, visitor: Visitor) {
+  shown = ask(visitor, "look\n")
+  place = @places.get(visitor) else {
+    expect shown.starts_with("You have no nest yet.")
+    return
+  }
+
+  expect shown.starts_with("\n")
+  edit nest = @nests[place.nest]
+  if nest.shown.get(place.bird) is some(earlier) { expect shown == earlier }
+  nest.shown[place.bird] = shown
+}
+
+test "a code leads to its seat as it was, until the nest has stood empty for 15 minutes" (
+  events: [(Visitor, Event); 24],
+) with scenarios {
+  set_time_limit(120s)
+  with_server(() => {
+    var logbook = Logbook {}
+    logbook.act(:ann, :build)
+    logbook.act(:bob, :use_any_code(1))
+    for (visitor, event) in events { logbook.act(visitor, event) }
+  })
+}
