@@ -7,7 +7,9 @@ A silent partnership card game for two ospreys, played over TCP with a plain lin
     stet build
     tmp/main --listen 127.0.0.1:9000
 
-Each player connects with a client such as `nc 127.0.0.1 9000`. One types `new` (or `new easy`, or `new hard`), and gets a `join` command to pass to the other. `rules` explains the game, and `help` lists the commands. Nothing is saved, so a restart ends every game.
+Each player connects with a client such as `nc 127.0.0.1 9000`. One types `new` (or `new easy`, or `new hard`), and gets a `join` command to pass to the other. `rules` explains the game, and `help` lists the commands.
+
+If you're cut off, your own code brings you back. A nest is kept for 15 minutes from when its last player leaves. At most 10,000 empty nests are kept, and when one more empties, the one that has been empty longest closes. Nothing is saved, so a restart ends every game.
 
 ## Play it
 

@@ -2,6 +2,7 @@
 import ./cards { max_hunger }
 import ./dealer { Level }
 import ./game { Move }
+import ./state { minutes_kept_empty }
 
 pub type Command =
   | new(Level)
@@ -26,6 +27,7 @@ pub const help = """
     rules          explain the game
     help           show this list
     quit           hang up
+  A nest is kept for {minutes_kept_empty} minutes after its last player leaves.
   """
 
 pub const rules = """

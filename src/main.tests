@@ -6,7 +6,8 @@ import ./command { Command }
 import ./game { Bird }
 import ./screen
 
-const gone = "Your mate has gone. Their seat is kept while you stay.\n"
+const gone = "Your mate has gone. Their seat is kept.\n"
+const no_seat = "No seat has that code.\n"
 
 pub fn with_server(scenario: fn()) {
   scenarios.run(main, settings: ["--listen", "127.0.0.1:8090"], scenario)
@@ -24,6 +25,7 @@ test "a player is greeted, may slip, and can quit" with scenarios {
     expect receive("ann").starts_with("Shifts on the Nest")
     expect send("ann", "\r\nhlep\r\n") == "That isn't a command. Type help for the list.\n"
     expect send("ann", "help\n").starts_with("Commands:\n")
+    expect send("ann", "help\n").contains("A nest is kept for 15 minutes")
 
     reply = write_bytes("ann", "quit\nhelp\n", 1s)
     expect reply.bytes() == "Goodbye.\n"
@@ -98,10 +100,12 @@ test "of players who take up an invitation at once, only one gets the seat" with
   })
 }
 
-// Seats Ann as the female and Bob as the male.
-fn pair_up() {
-  _ = send("bob", invitation(send("ann", "new easy\n")))
+// Seats Ann as the female and Bob as the male, and returns their own codes.
+fn pair_up() -> (Text, Text) {
+  opened = send("ann", "new easy\n")
+  joined = send("bob", invitation(opened))
   _ = receive("ann")
+  (own_code(opened), own_code(joined))
 }
 
 // Both leave the nest until the eggs are cold. Returns the last that each of them was told.
@@ -116,7 +120,7 @@ fn neglect_eggs() -> (Text, Text) {
 
 test "a mate hears moves, and nothing else that's typed" with scenarios {
   with_server(() => {
-    pair_up()
+    _ = pair_up()
     expect send("bob", "sit\n") == "It's your mate's move.\n"
     _ = send("bob", "i can wait three hours\nlook\nrules\nhelp\njoin hurry\n")
     expect receive("ann") == ""
@@ -130,7 +134,7 @@ test "a mate hears moves, and nothing else that's typed" with scenarios {
 
 test "moves sent at once are taken in the clock's order or refused" with scenarios {
   with_server(() => {
-    pair_up()
+    _ = pair_up()
     names: List<Text> = ["bob", "ann"]
     replies = simulate(only: [], () => tasks.map(names, name => send(name, "sit\nsit\n")))
     expect replies.map(reply => reply.count("You will sit")) == [0, 1]
@@ -139,7 +143,7 @@ test "moves sent at once are taken in the clock's order or refused" with scenari
 
 test "a season ends with the same replay for both" with scenarios {
   with_server(() => {
-    pair_up()
+    _ = pair_up()
     (told_ann, told_bob) = neglect_eggs()
     replay = send("ann", "look\n")
     expect replay.contains("| COLD") and replay.contains("| HATCHED")
@@ -150,7 +154,7 @@ test "a season ends with the same replay for both" with scenarios {
 
 test "again keeps the level unless it names one, and never interrupts a season" with scenarios {
   with_server(() => {
-    pair_up()
+    _ = pair_up()
     expect send("bob", "again\n") == "A season is under way. Type look to see it.\n"
     for line in ["again hard\n", "again\n"] {
       _ = neglect_eggs()
@@ -162,7 +166,7 @@ test "again keeps the level unless it names one, and never interrupts a season" 
 
 test "if both ask for another season at once, they get one" with scenarios {
   with_server(() => {
-    pair_up()
+    _ = pair_up()
     _ = neglect_eggs()
     names: List<Text> = ["ann", "bob"]
     replies = simulate(only: [], () => tasks.map(names, name => send(name, "again\n")))
@@ -226,9 +230,88 @@ test "a builder who is cut off alone gets her seat, invitation and board back" w
   })
 }
 
+test "an invitation to an empty nest works once" with scenarios {
+  with_server(() => {
+    opened = send("ann", "new easy\n")
+    _ = send("ann", "sit\n")
+    close("ann")
+    wait(14m)
+    joined = call_in("bob", invitation(opened))
+    code_line = "If you're cut off, come back with your own code: {own_code(joined)}"
+    expect joined == "You are the male.\n{code_line}{gone}{send("bob", "look\n")}"
+    expect send("bob", "leave\n").starts_with("You will leave")
+
+    expect call_in("ann", own_code(opened)).starts_with("You are the female.\n\nhour ")
+    expect receive("bob") == "Your mate is here.\n"
+    expect call_in("cy", invitation(opened)) == no_seat
+  })
+}
+
+test "the 15 minutes start afresh each time that a nest empties" with scenarios {
+  with_server(() => {
+    (anns_code, bobs_code) = pair_up()
+    _ = send("ann", "sit\n")
+    close("ann")
+    close("bob")
+    wait(14m)
+    expect call_in("ann", anns_code).starts_with("You are the female.\n{gone}")
+    _ = send("ann", "quit\n")
+    wait(14m)
+    expect call_in("bob", bobs_code).starts_with("You are the male.\n{gone}")
+    close("bob")
+    wait(16m)
+    expect call_in("cy", anns_code) == no_seat and send("cy", bobs_code) == no_seat
+  })
+}
+
+test "a nest stays open for a player who has come back" with scenarios {
+  with_server(() => {
+    opened = send("ann", "new easy\n")
+    close("ann")
+    wait(1m)
+    _ = call_in("ann", own_code(opened))
+    wait(20m)
+    board = send("ann", "look\n")
+    expect board.starts_with("\nhour ") and opened.ends_with(board)
+    expect call_in("bob", invitation(opened)).starts_with("You are the male.")
+  })
+}
+
+test "a replay is kept for just 15 minutes after a quiet pair are hung up on" with scenarios {
+  is_late = each(false, true)
+  with_server(() => {
+    (anns_code, _) = pair_up()
+    _ = neglect_eggs()
+    replay = send("ann", "look\n")
+    wait(1h + if is_late { 15m + 1s } else { 15m - 1s })
+    expect call_in("ann's phone", anns_code)
+      == if is_late { no_seat } else { "You are the female.\n{gone}{replay}" }
+  })
+}
+
+test "a pair who come back at once, as their nest is due to close, keep any seat that they get"
+    with scenarios {
+  lateness = each(-1s, -1ms, 0s, 1ms, 1s)
+  with_server(() => {
+    (anns_code, bobs_code) = pair_up()
+    for at in 0..2 { _ = receive("phone-{at}") }
+    close("ann")
+    close("bob")
+    wait(15m + lateness)
+    codes = [anns_code, bobs_code]
+    replies = simulate(only: [], () => tasks.map_index(2, at => send("phone-{at}", codes[at])))
+    wait(20m)
+    for at, reply in replies {
+      is_seated = reply.starts_with("You are the {Bird.all[at].name}.")
+      expect is_seated or reply == no_seat
+      expect send("phone-{at}", "look\n").contains("Hour 0 of 24.") == is_seated
+    }
+  })
+}
+
 test "guessing codes is slowed, and a season in play carries on" with scenarios {
   with_server(() => {
-    pair_up()
+    _ = pair_up()
     guessed = send("guesser", "join aaaa-aaaa-aaaa\n".repeat(600))
     expect guessed.count("No seat has that code.") == 598
     expect send("guesser", "new\n").starts_with("Too many deals and joins")

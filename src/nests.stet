@@ -2,6 +2,7 @@
 part of state
 
 const code_letters = "abcdefghjkmnpqrstuvwxyz23456789"  // None of these looks like another.
+pub const minutes_kept_empty = 15
 
 type NestId = distinct Int
 
@@ -18,6 +19,12 @@ data Nest {
   season: Season,
   codes: Map<Bird, Text> = Map(),
   players: Map<Bird, Int> = Map(),
+  emptied_at: MonotonicTime? = none,  // none while anybody is at the nest
+}
+
+// Such a nest is closed to players at once, though it's only swept away later.
+fn Nest.has_expired(self, now: MonotonicTime) -> Bool {
+  @emptied_at is some(emptied) and now - emptied >= 1m * minutes_kept_empty
 }
 
 // Why a command did nothing.
@@ -45,6 +52,7 @@ pub fn State.open_nest(edit self, edit tx: Tx, player: Int, level: Level, deal: 
 
 pub fn State.join(edit self, edit tx: Tx, player: Int, code: Str) {
   Pass { seat, is_invitation } = copy (@codes.get(code) else fail Rejection.unknown_code)
+  if @nests.at(seat.nest).has_expired(Clock.monotonic()) { fail Rejection.unknown_code }
   if @players.at(player).seat?.nest == seat.nest { fail Rejection.own_nest }
 
   @take_seat(edit tx, player, seat)
@@ -113,6 +121,9 @@ pub fn State.look(edit self, edit tx: Tx, player: Int) { @show_season(edit tx, @
 fn State.seat_of(self, player: Int) -> Seat { @players.at(player).seat else fail Rejection.no_nest }
 
 fn State.take_seat(edit self, edit tx: Tx, player: Int, seat: Seat) {
+  // This comes first, or the nest that the player leaves could crowd out the one that they join.
+  @empty_nests.remove(seat.nest)
+  @nests.at_to_edit(seat.nest).emptied_at = none
   @leave_seat(edit tx, player)
 
   // A player who comes back may do so before their old connection is known to be dead.
@@ -126,17 +137,32 @@ fn State.take_seat(edit self, edit tx: Tx, player: Int, seat: Seat) {
   @tell(edit tx, player, "You are the {seat.bird.name}.")
 }
 
-// Gives up the player's seat, if they have one. A nest closes when nobody is left at it.
+// Gives up the player's seat, if they have one.
 fn State.leave_seat(edit self, edit tx: Tx, player: Int) {
   seat = @players.at_to_edit(player).seat.take() else return
   edit nest = @nests.at_to_edit(seat.nest)
   nest.players.swap_remove(seat.bird)
   if nest.players.is_empty() {
-    for code in nest.codes.values() { @codes.remove(code) }
-    @nests.remove(seat.nest)
+    nest.emptied_at = Clock.monotonic()
+    @empty_nests.push_back(seat.nest)
+    if @empty_nests.size() > @max_empty_nests { @close_longest_empty() }
   } else {
     @tell_if_alone(edit tx, seat.mate())
   }
+}
+
+// Removes one nest that has expired. Returns false if there's none.
+pub fn State.sweep_nest(edit self) -> Bool {
+  id = @empty_nests.first() else return false
+  if not @nests.at(id).has_expired(Clock.monotonic()) { return false }
+  @close_longest_empty()
+  true
+}
+
+fn State.close_longest_empty(edit self) {
+  id = @empty_nests.pop_front() else panic("there's an empty nest")
+  for code in @nests.at(id).codes.values() { @codes.remove(code) }
+  @nests.remove(id)
 }
 
 // If the other seat is empty, tells a player that their mate has gone, or has yet to be invited in.
@@ -148,7 +174,7 @@ fn State.tell_if_alone(edit self, edit tx: Tx, seat: Seat) {
   notice = if @codes.at(code).is_invitation {
     "Have your mate connect and type: join {code}"
   } else {
-    "Your mate has gone. Their seat is kept while you stay."
+    "Your mate has gone. Their seat is kept."
   }
 
   @tell_seat(edit tx, seat, notice)

@@ -3,7 +3,7 @@
 part nests
 
 import clock { random_id }
-import shared_state { SharedState, Table, Tx, Visitor }
+import shared_state { KeyQueue, SharedState, Table, Tx, Visitor }
 import tasks
 import ./dealer { Deal, Level }
 import ./game { Bird, Move, Refusal }
@@ -26,6 +26,8 @@ pub type State {
   players: Table<Int, Player> = Table(),
   nests: Table<NestId, Nest> = Table(),
   codes: Table<Text, Pass> = Table(),
+  empty_nests: KeyQueue<NestId> = KeyQueue(),  // in the order that they emptied
+  max_empty_nests: Size = 10_000,
   last_id: Int = 0,
 }
 
@@ -33,9 +35,22 @@ fn State.visit_tables(edit self, edit visitor: Visitor) {
   @players.visit(edit visitor)
   @nests.visit(edit visitor)
   @codes.visit(edit visitor)
+  @empty_nests.visit(edit visitor)
 }
 
 pub fn new() -> SharedState<State> { shared_state.new(State {}, State.visit_tables) }
+
+// Frees the memory of expired nests until it's canceled. Each has a change of its own, so that the
+// drafts stay small.
+pub fn sweep_nests() {
+  while tasks.sleep(1m) is :woke {
+    tasks.isolated(() => {
+      while shared_state.change(Shared, (state, _) => state.sweep_nest()) {}
+    }) catch report {
+      Log.line("a sweep of the nests failed: {report}")
+    }
+  }
+}
 
 // Adds a player, and returns their id.
 pub fn State.connect(edit self) -> Int {

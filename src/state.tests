@@ -28,16 +28,62 @@ fn State.code_for(self, seat: Seat) -> Text {
   @nests.at(seat.nest).codes.get(seat.bird) else panic("the seat has no code")
 }
 
-test "a nest lasts until both players have left it, and then leaves nothing behind" {
+test "a nest lasts for 15 minutes after both players have left it, and then leaves nothing behind" {
   var state = paired(), tx = Tx.for_test()
   state.open_nest(edit tx, ann, :easy, samples.deal())
   expect state.take_outbox(bob).text.starts_with("Your mate has gone")
   expect state.nests.size() == 2
 
   state.disconnect(edit tx, bob)
-  expect state.nests.size() == 1
+  _ = tasks.sleep(5m)
   state.disconnect(edit tx, ann)
-  expect state.nests.is_empty() and state.codes.is_empty() and state.players.is_empty()
+  with Shared = shared_state.new(state, State.visit_tables) {
+    for (time, nests_left) in [(9m, 2), (1m, 1), (4m, 1), (1m, 0)] {
+      _ = tasks.within(time + 1s, sweep_nests)
+      expect shared_state.read(Shared, swept => swept.nests.size()) == nests_left
+    }
+
+    expect shared_state.read(Shared, swept => {
+      swept.codes.is_empty() and swept.empty_nests.is_empty() and swept.players.is_empty()
+    })
+  }
+}
+
+// Has a new player build a nest, and returns their id and the nest's two codes.
+fn State.add_builder(edit self, edit tx: Tx) -> (Int, List<Text>) {
+  player = @connect()
+  @open_nest(edit tx, player, :easy, samples.deal())
+  (player, @nests.at(@seat_of(player).nest).codes.values())
+}
+
+test "when 10,001 nests are empty, the one that emptied first closes" {
+  set_time_limit(120s)
+  var state = paired(), tx = Tx.for_test()
+  occupied = copy state.nests.at(state.seat_of(ann).nest)
+  (builder_a, codes_a) = state.add_builder(edit tx)
+  (builder_b, codes_b) = state.add_builder(edit tx)
+  state.disconnect(edit tx, builder_b)
+  state.disconnect(edit tx, builder_a)
+  for _ in 0..9999 {
+    (builder, _) = state.add_builder(edit tx)
+    state.disconnect(edit tx, builder)
+  }
+
+  for code in codes_b {
+    expect state.join(edit tx, state.connect(), code) fails :unknown_code
+  }
+
+  for code in codes_a { expect state.join(edit tx, state.connect(), code) succeeds }
+  expect state.nests.at(state.seat_of(ann).nest) == occupied
+}
+
+test "at the limit, leaving one nest for the longest empty closes neither" {
+  var state = State { max_empty_nests: 1 }, tx = Tx.for_test()
+  (player, codes) = state.add_builder(edit tx)
+  state.open_nest(edit tx, player, :easy, samples.deal())
+  second_code = state.code_for(state.seat_of(player))
+  expect state.join(edit tx, player, codes[0]) succeeds
+  expect state.join(edit tx, player, second_code) succeeds
 }
 
 test "a player who doesn't read is dropped, and their outbox stops growing" {
@@ -166,15 +212,28 @@ fn State.pay_visit(edit self, edit tx: Tx, edit player: Int, visit: Visit) {
   }
 }
 
-test "seats, nests and codes agree however players come and go" (visits: List<(u8, Visit)>) {
-  var state = State {}, tx = Tx.for_test()
+test "seats, nests and codes agree however players come and go" (
+  visits: List<(u8, Visit)>,
+  limit: u8,
+) {
+  max_empty_nests = limit % 4
+  var state = State { max_empty_nests }, tx = Tx.for_test()
   var players = [state.connect(), state.connect(), state.connect()]
+  var occupied = List<NestId>(), kept = List<NestId>()
   for (who, visit) in visits {
     state.pay_visit(edit tx, edit players[who % 3], visit)
 
+    // The open nests are those that have a player, and those that emptied most recently.
+    for id in occupied { kept.push_unique(id) }
+    occupied = players.filter_map(player => state.players.at(player).seat?.nest)
+    kept = copy kept.filter(id => not occupied.has(id)).last_items(max_empty_nests)
+    expect Set.of(state.nests.keys()) == Set.of(occupied + kept)
+    expect state.empty_nests.keys() == kept
+
     var seated = 0
     for id in state.nests.keys() {
-      expect not state.nests.at(id).players.is_empty()
+      expect state.nests.at(id).players.is_empty() == kept.has(id)
+      expect (state.nests.at(id).emptied_at is not none) == kept.has(id)
       for bird, holder in state.nests.at(id).players {
         expect state.seat_of(holder) == Seat { nest: id, bird }
         seated += 1
