@@ -1,7 +1,9 @@
-// Has many pairs play the longest season at once, over real sockets, on the built server.
+// Over real sockets, fills the built server with empty nests, and then has many pairs play the
+// longest season at once.
 import exec
 import net
 import settings
+import sockets
 import tasks
 import unix
 
@@ -47,6 +49,38 @@ fn play_season(port: net.Port) {
   }
 }
 
+// The server limits each address's deals, so a crowd needs many loopback addresses.
+fn connect_from(number: Int, port: net.Port) -> net.Conn {
+  :ok(client) = Sockets.open(:ipv4) else panic("there's no socket")
+  :done = Sockets.bind(client, net.any_host("127.0.1.{number}"), 0) else panic("it didn't bind")
+  :connected = Sockets.connect(client, "127.0.0.1", port) else panic("it didn't connect")
+  client
+}
+
+// Returns the new nest's invitation.
+fn build_nest(client: net.Conn) -> Text {
+  client.add("new easy\n".bytes)
+  rest_of_line(read_prompt(client), "connect and type: ") else panic("no invitation")
+}
+
+fn is_let_in(client: net.Conn, invitation: Str) -> Bool {
+  client.add("{invitation}\n".bytes)
+  read_until(client, ["Waiting for your mate.", "No seat has that code."]).contains("You are the")
+}
+
+// Each nest that a client builds empties the one before, and 10,001 are emptied in all.
+fn overfill_with_empty_nests(port: net.Port) {
+  builder = net.connect("127.0.0.1", port)
+  invitations = [build_nest(builder), build_nest(builder), build_nest(builder)]
+  crowd = List.filled_by(99, at => connect_from(at + 1, port))
+  _ = tasks.map(crowd, client => {
+    for _ in 0..=101 { _ = build_nest(client) }
+  })
+
+  if is_let_in(builder, invitations[0]) { panic("more than 10,000 empty nests were kept") }
+  if not is_let_in(builder, invitations[1]) { panic("fewer than 10,000 empty nests were kept") }
+}
+
 fn main() {
   program = Env.get("PROGRAM") else panic("PROGRAM isn't set")
   port = settings.port("PORT") else panic("PORT isn't set")
@@ -55,6 +89,8 @@ fn main() {
     else panic("the server didn't start")
   if Exec.stream(server, :output)?.next() is none { panic("the server didn't start") }
 
+  // A Mac has only one loopback address.
+  if Process.system() is not :macos { overfill_with_empty_nests(port) }
   _ = tasks.map_index(pair_count, _ => play_season(port))
 
   // On Windows, :term is a kill.
