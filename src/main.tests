@@ -309,6 +309,32 @@ test "a pair who come back at once, as their nest is due to close, keep any seat
   })
 }
 
+test "a player who was cut off as a season ended can see its replay, even after again"
+    with scenarios {
+  with_server(() => {
+    (anns_code, _) = pair_up()
+
+    // Ann is cut off before each of Bob's moves, and so before his last.
+    loop {
+      _ = send("ann", "leave\n")
+      close("ann")
+      _ = receive("bob")
+      if send("bob", "leave\n").contains("The season is over.") { break }
+      _ = call_in("ann", anns_code)
+    }
+
+    seen = send("bob", "look\n")
+    _ = send("bob", "again\n")
+    returned = call_in("ann", anns_code)
+    expect send("ann", "replay\n")
+      == seen.replace("Type again for another season.", "Type look to see the season under way.")
+
+    board = send("ann", "look\n")
+    expect returned == "You are the female.\nType replay to see your last season.\n{board}"
+    expect receive("bob") == "Your mate is here.\n"
+  })
+}
+
 test "guessing codes is slowed, and a season in play carries on" with scenarios {
   with_server(() => {
     _ = pair_up()
