@@ -4,6 +4,8 @@ import server/scenarios { wait, write_bytes }
 import ./game { Bird }
 import ./main { Place, Visitor, invitation, own_code, reconnect, send, with_server }
 
+const again_line = "Type again for another season.\n"
+
 type Minutes = Int where 1 <= it <= 16
 type Exit = quit | flood | hang_up
 
@@ -15,11 +17,14 @@ type Event =
   | all_go(Exit, Minutes)
   | wait(Minutes)
   | move
+  | finish
+  | again
 
 data LoggedCode { line: Text, place: Place, is_invitation: Bool, is_spent: Bool = false }
 
-// `shown` has what `look` has given each bird since the last move.
-data LoggedNest { minutes_empty: Int = 0, shown: Map<Bird, Text> = Map() }
+// `shown` has what `look` has given each bird since the last move or deal. `replay` is the latest
+// that it has given either, without its last line.
+data LoggedNest { minutes_empty: Int = 0, shown: Map<Bird, Text> = Map(), replay: Text? = none }
 
 // A Place's nest is an index in `nests`.
 data Logbook {
@@ -29,8 +34,8 @@ data Logbook {
   own_codes: Map<Visitor, Int> = Map(),  // each one's latest, as an index in `codes`
 }
 
-// Returns the reply to a line, without any mail that came before it. It's quick enough that a
-// run's talk takes under a minute in all, so the log can count time by its waits alone.
+// Returns the reply to a line, without any mail that came before it. It's quick enough that the
+// drawn events' talk takes under a minute, so the log can count time by its waits alone.
 fn ask(visitor: Visitor, line: Str) -> Text {
   _ = write_bytes(visitor.name, "", 10ms)
   send(visitor.name, line)
@@ -65,7 +70,13 @@ fn Logbook.use_code(edit self, visitor: Visitor, at: Int) {
   }
 
   expect reply.cut('\n').0 == "You are the {code.place.bird.name}."
-  expect reply.ends_with(ask(visitor, "look\n"))
+  shown = ask(visitor, "look\n")
+  if @nests[code.place.nest].replay is not none and not shown.ends_with(again_line) {
+    expect reply.ends_with("\nType replay to see your last season.\n{shown}")
+  } else {
+    expect reply.ends_with(shown) and not reply.contains("Type replay")
+  }
+
   @places.retain((_, place) => place != code.place)
   @places[visitor] = code.place
   @nests[code.place.nest].minutes_empty = 0
@@ -93,9 +104,26 @@ fn Logbook.wait(edit self, minutes: Minutes) {
   }
 }
 
-fn Logbook.move(edit self, visitor: Visitor) {
-  place = copy (@places.get(visitor) else return)
-  if ask(visitor, "leave\n").starts_with("You will") { @nests[place.nest].shown.clear() }
+// Returns whether the line made a move or began a season.
+fn Logbook.play(edit self, visitor: Visitor, line: Str) -> Bool {
+  place = copy (@places.get(visitor) else return false)
+  reply = ask(visitor, line)
+  has_played = reply.starts_with("You will ") or reply.starts_with("A new ")
+  if has_played { @nests[place.nest].shown.clear() }
+  has_played
+}
+
+// Calls somebody to the other seat if it's empty, and lets the eggs go cold.
+fn Logbook.finish(edit self, visitor: Visitor) {
+  place = @places.get(visitor) else return
+  other = Place { ..place, bird: place.bird.mate() }
+  seated = Visitor.all.first_where(each => @places.get(each) == other)
+  mate = seated else Visitor.all[(Int(visitor) + 1) % Visitor.all.size]
+  if seated is none {
+    @use_code(mate, @codes.find_last_where(code => code.place == other) else panic("no code"))
+  }
+
+  while [visitor, mate].count(bird => @play(bird, "leave\n")) > 0 {}
 }
 
 fn Logbook.act(edit self, visitor: Visitor, event: Event) {
@@ -109,7 +137,9 @@ fn Logbook.act(edit self, visitor: Visitor, event: Event) {
       @wait(minutes)
     }
     :wait(minutes) => @wait(minutes)
-    :move => @move(visitor)
+    :move => _ = @play(visitor, "leave\n")
+    :finish => @finish(visitor)
+    :again => _ = @play(visitor, "again\n")
   }
 
   for each in Visitor.all { @look(each) }
@@ -117,8 +147,9 @@ fn Logbook.act(edit self, visitor: Visitor, event: Event) {
 
 fn Logbook.look(edit self, visitor: Visitor) {
   shown = ask(visitor, "look\n")
+  replayed = ask(visitor, "replay\n")
   place = @places.get(visitor) else {
-    expect shown.starts_with("You have no nest yet.")
+    expect shown.starts_with("You have no nest yet.") and replayed == shown
     return
   }
 
@@ -126,9 +157,19 @@ fn Logbook.look(edit self, visitor: Visitor) {
   edit nest = @nests[place.nest]
   if nest.shown.get(place.bird) is some(earlier) { expect shown == earlier }
   nest.shown[place.bird] = shown
+
+  if shown.strip_suffix(again_line) is some(replay) {
+    nest.replay = replay
+    expect replayed == shown
+  } else if nest.replay is some(replay) {
+    expect replayed == "{replay}Type look to see the season under way.\n"
+  } else {
+    expect replayed == "No season has finished at this nest yet.\n"
+  }
 }
 
-test "a code leads to its seat as it was, until the nest has stood empty for 15 minutes" (
+test "a code leads to its seat and last replay, until the nest has stood empty for 15 minutes" (
+  earlier_seasons: u8,
   events: [(Visitor, Event); 24],
 ) with scenarios {
   set_time_limit(120s)
@@ -136,6 +177,11 @@ test "a code leads to its seat as it was, until the nest has stood empty for 15 
     var logbook = Logbook {}
     logbook.act(:ann, :build)
     logbook.act(:bob, :use_any_code(1))
+    for _ in 0..earlier_seasons % 3 {
+      logbook.act(:ann, :finish)
+      logbook.act(:bob, :again)
+    }
+
     for (visitor, event) in events { logbook.act(visitor, event) }
   })
 }
