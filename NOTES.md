@@ -9,7 +9,6 @@ SPEC.md is a brief, so these were decided without the owner.
 - **How silent does the game have to be?** Here a mate hears comings and goings (rule 5), so that nobody waits for a player who has gone. A pair who agree on a code could signal by those, by when they move, or by how they split up a run of sits. None of that is prevented.
 - **Does a builder have to be trusted?** Here she does. She can take up her own invitation, see the other hand, and give her mate the male's own code as if it were the invitation. She can then take that seat whenever she likes, in later seasons too. Changing a code at each use would end that, but not her first look, and a player who missed the new code would be locked out.
 - **Should waiting for a mate count as being quiet?** Here it does. A player who types nothing for an hour is hung up on, even on their mate's turn.
-- **Should `again` wait for both players?** Here it doesn't. A player who is cut off as a season ends never sees its replay, if their mate starts the next one first.
 - **Should every catch be a surprise?** Here trips of 2, 4 and 6 hours always catch 1, 2 and 3 fish, so a mate who knows the deck can tell those from their length. Only odd lengths vary.
 
 ## Rules that must always hold
@@ -27,6 +26,7 @@ SPEC.md is a brief, so these were decided without the owner.
 8. I'm told when my mate's seat is empty, even if it emptied while I was cut off.
 9. While my nest is kept, my code brings me back to my own seat, and the nest's standing empty has changed nothing in our season.
 10. A nest never closes while somebody is at it, and a closed nest's codes open nothing.
+11. `replay` tells me nothing about a season that's still under way.
 
 ## Other rules
 - An easy season has 24 hours, 8 warmth, 2 fish in the nest and 4 trips in each hand. A normal one has 30, 7, 1 and 4, and a hard one 36, 5, 1 and 5.
@@ -39,7 +39,8 @@ SPEC.md is a brief, so these were decided without the owner.
 - `abandon` means `leave`. Commands and codes ignore case, and a line that isn't a command is refused without hanging up.
 - The server's schedule wins, but may not be the warmest, so a pair can beat it.
 - Whoever builds a nest is the female, and may make her first move before her mate joins. An invitation works once.
-- After a season, `look` shows the replay again, and either player's `again` starts the next for both, at the same level unless it names one.
+- After a season, `look` shows the replay again, and either player's `again` starts the next for both, at the same level unless it names one. It doesn't wait for the other player.
+- `replay` works on either bird's turn, and gives the words that `look` gave. While a newer season is under way, its last line is "Type look to see the season under way.", and whoever joins the nest is told "Type replay to see your last season." just before the board.
 - Each player has a private code that takes their seat back, even from a connection that's still open. If nobody has joined her yet, a builder who comes back is shown the invitation again. `new`, or joining another nest, gives up the seat that you had.
 - An empty nest's 15 minutes start afresh each time that it empties, however its last player left. Its players' own codes and any unused invitation work meanwhile. A player who empties one nest by joining an empty one closes neither, even when 10,000 are being kept.
 - A connection ends after an hour without input, a line of over 256 bytes, a minute of not reading what's waiting to be sent, or when 64 KB of output has backed up at the server.

@@ -33,7 +33,7 @@ Whoever is earliest on the clock moves next, and on a tie it's the female.
 | `feed` | f | 1 | -3 or -4, as dealt | Eats one fish from the nest. |
 | `leave` | - | 1 | no change | Abandons the nest for the shore. |
 
-Your hunger can't pass 10. In each hour when neither bird sits, the eggs lose the warmth on that hour's weather card. You win if they have any left at the end. Win or lose, you then see both hands, and a winning schedule beside your own. `again` deals another season.
+Your hunger can't pass 10. In each hour when neither bird sits, the eggs lose the warmth on that hour's weather card. You win if they have any left at the end. Win or lose, you then see both hands, and a winning schedule beside your own. `again` deals another season, and `replay` shows the last one that finished at your nest.
 
 ## What's proved, checked and tested
 

@@ -10,6 +10,7 @@ pub type Command =
   | play(move: Move, times: Int)
   | again(Level?)
   | look
+  | replay
   | rules
   | help
   | quit
@@ -24,6 +25,7 @@ pub const help = """
     leave          abandon the nest for an hour
     again [LEVEL]  deal the same pair another season
     look           show the season
+    replay         show the last season that finished at your nest
     rules          explain the game
     help           show this list
     quit           hang up
@@ -67,6 +69,7 @@ pub fn parse(line: [u8]) -> Command? {
     ["again"] => :again(none)
     ["again", level] => :again(try Level.from_name(level))
     ["look"] => :look
+    ["replay"] => :replay
     ["rules"] => :rules
     ["help"] => :help
     ["quit"] => :quit

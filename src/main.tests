@@ -26,6 +26,7 @@ test "a player is greeted, may slip, and can quit" with scenarios {
     expect send("ann", "\r\nhlep\r\n") == "That isn't a command. Type help for the list.\n"
     expect send("ann", "help\n").starts_with("Commands:\n")
     expect send("ann", "help\n").contains("A nest is kept for 15 minutes")
+    expect send("ann", "help\n").contains("\n  replay ")
 
     reply = write_bytes("ann", "quit\nhelp\n", 1s)
     expect reply.bytes() == "Goodbye.\n"
@@ -309,6 +310,11 @@ test "a pair who come back at once, as their nest is due to close, keep any seat
   })
 }
 
+// Returns a replay as it reads once a newer season is under way.
+fn after_again(replay: Str) -> Text {
+  replay.replace("Type again for another season.", "Type look to see the season under way.")
+}
+
 test "a player who was cut off as a season ended can see its replay, even after again"
     with scenarios {
   with_server(() => {
@@ -326,12 +332,38 @@ test "a player who was cut off as a season ended can see its replay, even after 
     seen = send("bob", "look\n")
     _ = send("bob", "again\n")
     returned = call_in("ann", anns_code)
-    expect send("ann", "replay\n")
-      == seen.replace("Type again for another season.", "Type look to see the season under way.")
+    expect send("ann", "replay\n") == after_again(seen)
 
     board = send("ann", "look\n")
     expect returned == "You are the female.\nType replay to see your last season.\n{board}"
     expect receive("bob") == "Your mate is here.\n"
+  })
+}
+
+test "replay needs a seat, and a season that finished at that nest" with scenarios {
+  with_server(() => {
+    expect call_in("ann", "replay\n") == "You have no nest yet. Type new, or join and a code.\n"
+    _ = pair_up()
+    _ = neglect_eggs()
+    _ = send("ann", "new easy\n")
+    expect send("ann", "replay\n") == "No season has finished at this nest yet.\n"
+  })
+}
+
+test "replay shows the latest season that finished, on either bird's turn" with scenarios {
+  with_server(() => {
+    _ = pair_up()
+    _ = neglect_eggs()
+    first = send("ann", "look\n")
+    _ = send("bob", "again hard\n")
+    _ = receive("ann")
+    _ = neglect_eggs()
+    second = send("ann", "look\n")
+    expect second != first and send("ann", "replay\n") == second
+
+    _ = send("bob", "again\n")
+    _ = receive("ann")
+    for name in ["ann", "bob"] { expect send(name, "replay\n") == after_again(second) }
   })
 }
 
@@ -374,6 +406,7 @@ fn line_for(command: Command) -> Text {
     :play(move, _) => screen.as_typed(move)
     :again(level) => "again {level?.name else ""}"
     :look => "look"
+    :replay => "replay"
     :rules => "rules"
     :help => "help"
     :quit => "quit"
@@ -513,14 +546,24 @@ test "a mate hears only moves, comings and goings, and a new season" (deeds: [(V
 }
 
 test "each thing that a mate can hear, and each command that they can't" with scenarios {
-  unheard: List<Command> = [:look, :rules, :help, :join("hurry"), :again(none), :play(:fish(9), 1)]
+  unheard: List<Command> = [
+    :look,
+    :replay,
+    :rules,
+    :help,
+    :join("hurry"),
+    :again(none),
+    :play(:fish(9), 1),
+  ]
   heard: List<(Visitor, Deed)> = [
     (:ann, :send(:play(:leave, 1))),
     (:bob, :sit(2)),
     (:cy, :use_code(2)),  // Bob's own code takes the seat from Bob, who takes it back.
     (:bob, :use_code(2)),
     (:bob, :let_eggs_go_cold),
+    (:ann, :send(:replay)),
     (:bob, :send(:again(:hard))),
+    (:bob, :send(:replay)),
     (:bob, :send(:quit)),
     (:bob, :use_code(2)),
     (:bob, :flood),

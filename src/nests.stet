@@ -17,6 +17,7 @@ data Pass { seat: Seat, is_invitation: Bool }
 data Nest {
   level: Level,
   season: Season,
+  previous: Season? = none,  // the finished season that `season` replaced
   codes: Map<Bird, Text> = Map(),
   players: Map<Bird, Int> = Map(),
   emptied_at: MonotonicTime? = none,  // none while anybody is at the nest
@@ -28,13 +29,20 @@ fn Nest.has_expired(self, now: MonotonicTime) -> Bool {
 }
 
 // Why a command did nothing.
-pub type Rejection = no_nest | unknown_code | own_nest | season_under_way | illegal(Refusal)
+pub type Rejection =
+  | no_nest
+  | unknown_code
+  | own_nest
+  | season_under_way
+  | no_replay
+  | illegal(Refusal)
 
 pub table explain(rejection: Rejection) -> Str {
   :no_nest          => "You have no nest yet. Type new, or join and a code."
   :unknown_code     => "No seat has that code."
   :own_nest         => "You're already at that nest."
   :season_under_way => "A season is under way. Type look to see it."
+  :no_replay        => "No season has finished at this nest yet."
   :illegal(refusal) => screen.explain(refusal)
 }
 
@@ -62,6 +70,11 @@ pub fn State.join(edit self, edit tx: Tx, player: Int, code: Str) {
   }
 
   @tell_if_alone(edit tx, seat)
+  nest = @nests.at(seat.nest)
+  if nest.previous is not none and nest.season.game.outcome() is none {
+    @tell_seat(edit tx, seat, "Type replay to see your last season.")
+  }
+
   @show_season(edit tx, seat)
   @tell_seat(edit tx, seat.mate(), "Your mate is here.")
 }
@@ -109,7 +122,7 @@ pub fn State.play_again(edit self, edit tx: Tx, player: Int, level: Level, deal:
   seat = @seat_of(player)
   edit nest = @nests.at_to_edit(seat.nest)
   nest.level = level
-  nest.season = Season(deal)
+  nest.previous = replace(edit nest.season, Season(deal))
   for listener in [seat, seat.mate()] {
     @tell_seat(edit tx, listener, "A new {level.name} season begins.")
     @show_season(edit tx, listener)
@@ -117,6 +130,11 @@ pub fn State.play_again(edit self, edit tx: Tx, player: Int, level: Level, deal:
 }
 
 pub fn State.look(edit self, edit tx: Tx, player: Int) { @show_season(edit tx, @seat_of(player)) }
+
+pub fn State.last_replay(self, player: Int) -> Text {
+  nest = @nests.at(@seat_of(player).nest)
+  telling.last_replay(nest.season, nest.previous) else fail Rejection.no_replay
+}
 
 fn State.seat_of(self, player: Int) -> Seat { @players.at(player).seat else fail Rejection.no_nest }
 

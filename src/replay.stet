@@ -23,10 +23,10 @@ fn Cells.set(edit self, bird: Bird, text: Str) {
 data Side { rows: List<Cells>, end: Game }
 
 // Returns none while the season is still being played.
-pub fn report(season: Season) -> Text? {
+pub fn report(season: Season, prompt: Str = "Type again for another season.") -> Text? {
   claim (result is none) == (season.game.turn() is not none)
 
-  if season.game.outcome() is none { none } else { compare(season) }
+  if season.game.outcome() is none { none } else { "{compare(season)}\n{prompt}" }
 }
 
 // Returns the pair's side of the replay, and then the dealer's.
@@ -60,7 +60,6 @@ fn compare(season: Season) -> Text {
     lines.push(row("{"{hour}".pad_start(2)} {weather}", cells.text(), checked.rows[hour].text()))
   }
 
-  lines.push("Type again for another season.")
   lines.join("\n")
 }
 

@@ -169,15 +169,15 @@ fn Logbook.look(edit self, visitor: Visitor) {
 }
 
 test "a code leads to its seat and last replay, until the nest has stood empty for 15 minutes" (
-  earlier_seasons: u8,
   events: [(Visitor, Event); 24],
 ) with scenarios {
   set_time_limit(120s)
+  earlier_seasons = each(0..3)
   with_server(() => {
     var logbook = Logbook {}
     logbook.act(:ann, :build)
     logbook.act(:bob, :use_any_code(1))
-    for _ in 0..earlier_seasons % 3 {
+    for _ in 0..earlier_seasons {
       logbook.act(:ann, :finish)
       logbook.act(:bob, :again)
     }

@@ -212,11 +212,8 @@ fn State.pay_visit(edit self, edit tx: Tx, edit player: Int, visit: Visit) {
   }
 }
 
-test "seats, nests and codes agree however players come and go" (
-  visits: List<(u8, Visit)>,
-  limit: u8,
-) {
-  max_empty_nests = limit % 4
+test "seats, nests and codes agree however players come and go" (visits: List<(u8, Visit)>) {
+  max_empty_nests = each(0..4)
   var state = State { max_empty_nests }, tx = Tx.for_test()
   var players = [state.connect(), state.connect(), state.connect()]
   var occupied = List<NestId>(), kept = List<NestId>()

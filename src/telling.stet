@@ -1,4 +1,4 @@
-// What each player is told of a season. secrecy.stet proves that these two functions give away
+// What each player is told of a season. secrecy.stet proves that these functions give away
 // nothing of a mate's hand, so the server shows a season only through them.
 import ./game { Bird, Move }
 import ./replay
@@ -14,6 +14,11 @@ pub fn News.to(self, bird: Bird) -> Str {
 // Returns the bird's board, or the replay if the season is over.
 pub fn look(season: Season, bird: Bird) -> Text {
   replay.report(season) else screen.board(season.view(bird))
+}
+
+// Returns the replay of `season` if it's over, or else of the one before it.
+pub fn last_replay(season: Season, previous: Season?) -> Text? {
+  replay.report(season) else replay.report(try previous, "Type look to see the season under way.")
 }
 
 // Makes a move up to `times` in all, and returns what each bird is told of that.
