@@ -47,6 +47,9 @@ Proved of the game's rules, for every season and move:
 Proved of what you're told, in either seat (src/secrecy.stet):
 - Until the season is over, the words that you get for a look, a refused move, your own move or your mate's don't depend on your mate's hunger, meal or cards, a catch that's still on its way, or the server's schedule. They depend on the moves that your mate made, but not on how many hours a `sit` asked for.
 - A move's news, and a board or replay, are addressed to the bird that they were made for. There's no replay until the season is over.
+- `replay` gives the same words whatever is in the season under way, and never shows a season that isn't over. When the nest's season is over, it gives just what `look` does.
+
+Proved of coming and going: joining a nest, giving up a seat, being cut off and closing an empty nest change neither the season nor the previous season of any nest that stays open. Which nests stay open is only tested.
 
 All of these proofs stop at the seat. Reading your command, finding your seat and season, delivering your mail and the server's other messages are only tested. Nothing checks what a mate could work out from timing, or from knowing the deck.
 
@@ -60,5 +63,7 @@ Only tested:
 - The wording of the board, the news and the refusals, and the hands that the replay shows.
 - The dealer's numbers, that a season can't be won without fishing, and the levels' order of difficulty.
 - You're told when your mate's seat is empty, however the two of you come and go.
+- A code leads to its seat until the nest has been empty for 15 minutes or is crowded out, and then opens nothing. A nest never closes while somebody is at it.
+- After `again`, `replay` shows the season that finished last, and a player who joins is pointed to it.
 - Pairing, coming back, players who act at once, and the server's limits.
-- 250 pairs playing the longest season at once, on the built server.
+- 10,001 empty nests, and then 250 pairs playing the longest season at once, on the built server.

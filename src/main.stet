@@ -14,7 +14,7 @@ import ./talk
 import ./telling
 
 // A view or a replay is made only by the functions that secrecy.stet covers, and those are called
-// only where a claim says which seat gets their words.
+// only where a claim says which seat gets their words, or where they're the same for both seats.
 claim never uses season.Season.view except [telling.look, telling.play]
 claim never uses replay.report except [telling.look, telling.play, telling.last_replay]
 claim never uses telling.look except [state.State.show_season]

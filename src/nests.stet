@@ -28,6 +28,17 @@ fn Nest.has_expired(self, now: MonotonicTime) -> Bool {
   @emptied_at is some(emptied) and now - emptied >= 1m * minutes_kept_empty
 }
 
+// Each nest that's still open has the seasons that it had.
+spec fn keeps_seasons(before: State, after: State) -> Bool {
+  every id: NestId {
+    if after.nests.get(id) is some(nest) {
+      before.nests.get(id) is some(was)
+        and nest.season == was.season
+        and nest.previous == was.previous
+    }
+  }
+}
+
 // Why a command did nothing.
 pub type Rejection =
   | no_nest
@@ -59,6 +70,8 @@ pub fn State.open_nest(edit self, edit tx: Tx, player: Int, level: Level, deal: 
 }
 
 pub fn State.join(edit self, edit tx: Tx, player: Int, code: Str) {
+  claim keeps_seasons(old self, self)
+
   Pass { seat, is_invitation } = copy (@codes.get(code) else fail Rejection.unknown_code)
   if @nests.at(seat.nest).has_expired(Clock.monotonic()) { fail Rejection.unknown_code }
   if @players.at(player).seat?.nest == seat.nest { fail Rejection.own_nest }
@@ -139,6 +152,8 @@ pub fn State.last_replay(self, player: Int) -> Text {
 fn State.seat_of(self, player: Int) -> Seat { @players.at(player).seat else fail Rejection.no_nest }
 
 fn State.take_seat(edit self, edit tx: Tx, player: Int, seat: Seat) {
+  claim keeps_seasons(old self, self)
+
   // This comes first, or the nest that the player leaves could crowd out the one that they join.
   @empty_nests.remove(seat.nest)
   @nests.at_to_edit(seat.nest).emptied_at = none
@@ -157,6 +172,8 @@ fn State.take_seat(edit self, edit tx: Tx, player: Int, seat: Seat) {
 
 // Gives up the player's seat, if they have one.
 fn State.leave_seat(edit self, edit tx: Tx, player: Int) {
+  claim keeps_seasons(old self, self)
+
   seat = @players.at_to_edit(player).seat.take() else return
   edit nest = @nests.at_to_edit(seat.nest)
   nest.players.swap_remove(seat.bird)
@@ -171,6 +188,8 @@ fn State.leave_seat(edit self, edit tx: Tx, player: Int) {
 
 // Removes one nest that has expired. Returns false if there's none.
 pub fn State.sweep_nest(edit self) -> Bool {
+  claim keeps_seasons(old self, self)
+
   id = @empty_nests.first() else return false
   if not @nests.at(id).has_expired(Clock.monotonic()) { return false }
   @close_longest_empty()
@@ -178,6 +197,8 @@ pub fn State.sweep_nest(edit self) -> Bool {
 }
 
 fn State.close_longest_empty(edit self) {
+  claim keeps_seasons(old self, self)
+
   id = @empty_nests.pop_front() else panic("there's an empty nest")
   for code in @nests.at(id).codes.values() { @codes.remove(code) }
   @nests.remove(id)
@@ -204,6 +225,8 @@ fn State.give_return_code(edit self, edit tx: Tx, seat: Seat) {
 }
 
 fn State.issue_code(edit self, pass: Pass) -> Text {
+  claim keeps_seasons(old self, self)
+
   var code = random_code()
   while @codes.has(code) { code = random_code() }
   @codes.put(code, pass)

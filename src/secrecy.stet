@@ -49,6 +49,14 @@ pub proof fn mates_hand_is_hidden(a: Season, b: Season, bird: Bird, move: Move) 
   prove a.game.allowed_moves(bird) == b.game.allowed_moves(bird)
 }
 
+// `replay` can't tell any two seasons under way apart, and never shows one.
+pub proof fn replay_hides_seasons_under_way(a: Season, b: Season, other: Season?) {
+  require not is_over(a) and not is_over(b)
+
+  claim telling.last_replay(a, other) == telling.last_replay(b, other)
+  claim telling.last_replay(a, b) is none
+}
+
 // Whatever move a bird tries, it's told the same in both seasons, and they still look alike, unless
 // the move ends them both or its mate lands a different catch.
 pub fn own_move_shows_nothing(

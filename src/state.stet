@@ -60,6 +60,8 @@ pub fn State.connect(edit self) -> Int {
 }
 
 pub fn State.disconnect(edit self, edit tx: Tx, player: Int) {
+  claim keeps_seasons(old self, self)
+
   @leave_seat(edit tx, player)
   @players.remove(player)
 }

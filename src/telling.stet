@@ -18,6 +18,12 @@ pub fn look(season: Season, bird: Bird) -> Text {
 
 // Returns the replay of `season` if it's over, or else of the one before it.
 pub fn last_replay(season: Season, previous: Season?) -> Text? {
+  claim if season.game.outcome() is not none {
+    every bird: Bird { result == look(season, bird) }
+  }
+
+  claim if previous?.game.outcome() is not none { result is not none }
+
   replay.report(season) else replay.report(try previous, "Type look to see the season under way.")
 }
 
