@@ -1,16 +1,5 @@
 # Notes
 
-## Open questions
-SPEC.md is a brief, so these were decided without the owner.
-- **What is abandoning the nest good for?** Here the bird spends an hour on the shore, where its hunger doesn't grow. So a bird that can't wait any longer pays with the eggs' warmth, and no bird starves.
-- **Does sitting warm the eggs up again?** Here it doesn't. The warmth that's left is the pair's score.
-- **Who moves on a tie?** Here it's always the female.
-- **What is "a season of cards"?** Here it's a row of weather cards that both players see, along with the trips in their hands.
-- **How silent does the game have to be?** Here a mate hears comings and goings (rule 5), so that nobody waits for a player who has gone. A pair who agree on a code could signal by those, by when they move, or by how they split up a run of sits. None of that is prevented.
-- **Does a builder have to be trusted?** Here she does. She can take up her own invitation, see the other hand, and give her mate the male's own code as if it were the invitation. She can then take that seat whenever she likes, in later seasons too. Changing a code at each use would end that, but not her first look, and a player who missed the new code would be locked out.
-- **Should waiting for a mate count as being quiet?** Here it does. A player who types nothing for an hour is hung up on, even on their mate's turn.
-- **Should every catch be a surprise?** Here trips of 2, 4 and 6 hours always catch 1, 2 and 3 fish, so a mate who knows the deck can tell those from their length. Only odd lengths vary.
-
 ## Rules that must always hold
 1. Every season that we're dealt can be won with both hands visible, and the schedule that we're shown afterward wins it.
 2. The bird that's earliest on the clock moves next, and a tie always goes to the female.
@@ -30,7 +19,10 @@ SPEC.md is a brief, so these were decided without the owner.
 
 ## Other rules
 - An easy season has 24 hours, 8 warmth, 2 fish in the nest and 4 trips in each hand. A normal one has 30, 7, 1 and 4, and a hard one 36, 5, 1 and 5.
-- A bird starts with hunger from 2 to 8. Its trips take 2 to 7 hours, no two the same, and catch about a fish for each two hours.
+- A bird starts with hunger from 2 to 8. Its trips take 2 to 7 hours, no two the same, and catch about a fish for each two hours. Trips of 2, 4 and 6 hours always catch 1, 2 and 3 fish, and only odd lengths vary.
+- A season is a row of weather cards that both players see.
+- `leave` is an hour on the shore, where hunger doesn't grow. So a bird that can't wait any longer pays with the eggs' warmth, and no bird starves.
+- Sitting doesn't warm the eggs up again. The warmth that's left is the pair's score.
 - No season is dealt that could be won without fishing.
 - A trip's length shows on the shared clock as it begins. Its catch isn't shown until it lands.
 - A trip that would run past the end of the season is refused. Hunger doesn't go below 0, so an early meal is partly wasted.
@@ -39,9 +31,11 @@ SPEC.md is a brief, so these were decided without the owner.
 - `abandon` means `leave`. Commands and codes ignore case, and a line that isn't a command is refused without hanging up.
 - The server's schedule wins, but may not be the warmest, so a pair can beat it.
 - Whoever builds a nest is the female, and may make her first move before her mate joins. An invitation works once.
+- The builder is trusted. She can take up her own invitation, see the other hand, and pass on the male's own code in its place. She can then take that seat whenever she likes.
+- Signaling isn't prevented, whether by comings and goings, by timing or by how a run of sits is split up.
 - After a season, `look` shows the replay again, and either player's `again` starts the next for both, at the same level unless it names one. It doesn't wait for the other player.
 - `replay` works on either bird's turn, and gives the words that `look` gave. While a newer season is under way, its last line is "Type look to see the season under way.", and whoever joins the nest is told "Type replay to see your last season." just before the board.
 - Each player has a private code that takes their seat back, even from a connection that's still open. If nobody has joined her yet, a builder who comes back is shown the invitation again. `new`, or joining another nest, gives up the seat that you had.
 - An empty nest's 15 minutes start afresh each time that it empties, however its last player left. Its players' own codes and any unused invitation work meanwhile. A player who empties one nest by joining an empty one closes neither, even when 10,000 are being kept.
-- A connection ends after an hour without input, a line of over 256 bytes, a minute of not reading what's waiting to be sent, or when 64 KB of output has backed up at the server.
+- A connection ends after an hour without input (even on the mate's turn), a line of over 256 bytes, a minute of not reading what's waiting to be sent, or when 64 KB of output has backed up at the server.
 - One address may send `new`, `again` and `join` 600 times a minute in all.

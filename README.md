@@ -2,6 +2,8 @@
 
 A silent partnership card game for two ospreys, played over TCP with a plain line-by-line client. You take turns to keep your eggs warm and to go fishing, and neither of you knows how long the other can wait.
 
+It's for mates who trust each other, because the server doesn't stop anyone who wants to cheat. A pair can signal by when they move, by how they split up a run of sits, or by coming and going. And whoever builds a nest can use her own invitation to see the other hand, and keep the code to that seat.
+
 ## Run it
 
     stet build
