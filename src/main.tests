@@ -304,7 +304,7 @@ test "a pair who come back at once, as their nest is due to close, keep any seat
     wait(20m)
     for at, reply in replies {
       is_seated = reply.starts_with("You are the {Bird.all[at].name}.")
-      expect is_seated or reply == no_seat
+      expect if is_seated { lateness < 1s } else { reply == no_seat and lateness > -1s }
       expect send("phone-{at}", "look\n").contains("Hour 0 of 24.") == is_seated
     }
   })
@@ -364,6 +364,17 @@ test "replay shows the latest season that finished, on either bird's turn" with 
     _ = send("bob", "again\n")
     _ = receive("ann")
     for name in ["ann", "bob"] { expect send(name, "replay\n") == after_again(second) }
+  })
+}
+
+test "a player who comes back to a second season's replay isn't pointed to another" with scenarios {
+  with_server(() => {
+    (anns_code, _) = pair_up()
+    _ = neglect_eggs()
+    _ = send("ann", "again\n")
+    _ = neglect_eggs()
+    replay = send("ann", "look\n")
+    expect call_in("ann's phone", anns_code) == "You are the female.\n{replay}"
   })
 }
 
