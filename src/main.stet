@@ -15,8 +15,15 @@ import ./telling
 
 // A view or a replay is made only by the functions that secrecy.stet covers, and those are called
 // only where a claim says which seat gets their words, or where they're the same for both seats.
-claim never uses season.Season.view except [telling.look, telling.play]
-claim never uses replay.report except [telling.look, telling.play, telling.last_replay]
+claim never uses season.Season.view except [telling.look, telling.play, telling.play_for_server]
+
+claim never uses replay.report except [
+  telling.look,
+  telling.play,
+  telling.play_for_server,
+  telling.last_replay,
+]
+
 claim never uses telling.look except [state.State.show_season]
 claim never uses telling.play except [state.State.play]
 claim never uses telling.last_replay except [state.State.last_replay]

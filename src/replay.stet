@@ -3,7 +3,7 @@
 import ./cards { Hand, Setup, season_hours, weather_at }
 import ./game { Bird, Game, Move, game_after }
 import ./screen
-import ./season { Season }
+import ./season { Season, Step }
 
 const bird_width = 11
 const side_width = 33
@@ -21,6 +21,9 @@ fn Cells.set(edit self, bird: Bird, text: Str) {
 
 // A schedule that has been played through, with a row for each hour and one for the season's end.
 data Side { rows: List<Cells>, end: Game }
+
+// Hours that the server filled for a bird, without a person's move of that bird between them.
+data Run { bird: Bird, from: Int, to: Int }
 
 // Returns none while the season is still being played.
 pub fn report(season: Season, prompt: Str = "Type again for another season.") -> Text? {
@@ -49,6 +52,13 @@ fn compare(season: Season) -> Text {
     "",
     reveal_hand(:female, setup.female),
     reveal_hand(:male, setup.male),
+  ]
+  for run in runs(season.server_steps) {
+    end = min(run.to, season.game.hour)  // The eggs may have gone cold during a trip.
+    lines.push("The server played the {run.bird.name} from hour {run.from} to {end}.")
+  }
+
+  lines += [
     "",
     "Each row shows the start of an hour, with hunger in brackets.",
     row("", "YOUR SEASON", "A WINNING SCHEDULE"),
@@ -61,6 +71,20 @@ fn compare(season: Season) -> Text {
   }
 
   lines.join("\n")
+}
+
+// Joins each bird's adjoining steps, and returns the runs in the order that they began.
+fn runs(steps: [Step]) -> List<Run> {
+  var found = List<Run>()
+  for step in steps {
+    if found.find_where(run => run.bird == step.bird and run.to == step.hour) is some(at) {
+      found[at].to = step.end()
+    } else {
+      found.push(Run { bird: step.bird, from: step.hour, to: step.end() })
+    }
+  }
+
+  found
 }
 
 fn row(label: Str, played: Str, checked: Str) -> Text {

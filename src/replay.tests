@@ -1,5 +1,6 @@
 import ./command
 import ./dealer { Level }
+import ./instinct
 import ./model { Model }
 import ./samples { season_after }
 
@@ -135,4 +136,49 @@ test "the printed replay has the pair's moves, and a schedule that wins" (level:
 
   expect text.starts_with("\n{opening}")
   expect text.contains("You matched the server.") == (warmth == checked.now().1)
+}
+
+// Returns the lines between the two hands and the blank line that follows them.
+fn after_hands(season: Season) -> List<Text> {
+  text = report(season) else panic("the season is over")
+  paragraph = text.split_text("\n\n").get(1) else panic("the replay has no hands")
+  paragraph.lines()[4..].map(line => copy line)
+}
+
+test "the server's run ends where the eggs went cold, even during a trip" {
+  var season = season_after([:leave, :leave, :leave, :leave, :sit])
+  season.play_for_server(:male)
+  expect season.steps.last()?.end() == 7
+  season.play_up_to(:female, :leave, 3)
+  expect after_hands(season) == ["The server played the male from hour 2 to 6."]
+}
+
+test "the replay has a line for each run of the server's, whoever takes each turn" (
+  level: Level,
+  seed: Int,
+  is_servers_turn: [Bool; 72],
+) {
+  set_time_limit(120s)
+  var season = Season(dealer.deal(level, seed)), servers_hours = Set<(Bird, Int)>()
+  while season.game.turn() is some(bird) {
+    from = season.game.hour
+    if is_servers_turn[season.steps.size] {
+      season.play_for_server(bird)
+      for hour in from..season.game.osprey(bird).clock { servers_hours.add((bird, hour)) }
+    } else {
+      season.play(bird, instinct.choose(season.view(bird)))
+    }
+  }
+
+  var expected = List<Text>()
+  for from in 0..season.game.hour {
+    for bird in Bird.all {
+      if not servers_hours.has((bird, from)) or servers_hours.has((bird, from - 1)) { continue }
+      var to = from
+      while to < season.game.hour and servers_hours.has((bird, to)) { to += 1 }
+      expected.push("The server played the {bird.name} from hour {from} to {to}.")
+    }
+  }
+
+  expect after_hands(season) == expected
 }

@@ -2,6 +2,7 @@
 import ./cards { Forecast, Hand, Warmth }
 import ./dealer { Deal }
 import ./game { Bird, Game, Move, game_after, moves_with, total_chill }
+import ./instinct
 
 // A move, and the hour when it began. Both birds see every step.
 pub data Step { hour: Int, bird: Bird, move: Move }
@@ -13,7 +14,12 @@ pub fn step_during(steps: [Step], bird: Bird, hour: Int) -> Step? {
   steps.first_where(step => step.bird == bird and step.hour <= hour < step.end())
 }
 
-pub type Season { pub readonly deal: Deal, pub readonly game: Game, pub readonly steps: List<Step> }
+pub type Season {
+  pub readonly deal: Deal,
+  pub readonly game: Game,
+  pub readonly steps: List<Step>,
+  pub readonly server_steps: List<Step>,  // those of `steps` that the server made
+}
   // The record, played from the deal, gives the game in play.
   claim game_after(@deal.setup, @steps.map(step => step.move)) == @game
   claim @game.forecast == @deal.setup.forecast
@@ -66,7 +72,7 @@ pub fn Season.new(deal: Deal) -> Season {
   // The pair play the very season that was checked.
   claim result.deal == deal and result.game == Game(deal.setup) and result.steps.is_empty()
 
-  Season { deal, game: Game(deal.setup), steps: [] }
+  Season { deal, game: Game(deal.setup), steps: [], server_steps: [] }
 }
 
 pub fn Season.play(edit self, bird: Bird, move: Move) {
@@ -106,6 +112,19 @@ pub fn Season.play_up_to(edit self, bird: Bird, move: Move, times: Int) {
 
     @play(bird, move) catch _ { break }
   }
+}
+
+// Makes the server's move for a bird whose turn it is. If that's a sit, it carries on for as long
+// as it has the turn and chooses to sit.
+pub fn Season.play_for_server(edit self, bird: Bird) {
+  first = @steps.size
+  move = instinct.choose(@view(bird))
+  @play(bird, move)
+  while move is :sit and @game.turn() == bird and instinct.choose(@view(bird)) is :sit {
+    @play(bird, move)
+  }
+
+  @server_steps.extend(@steps[first..])
 }
 
 // The season after a bird has made a move `times` over, or until it's refused.

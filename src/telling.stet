@@ -32,9 +32,20 @@ pub fn play(edit season: Season, bird: Bird, move: Move, times: Int) -> News {
   female_before = season.view(:female)
   male_before = season.view(:male)
   season.play_up_to(bird, move, times)
-  ending = if replay.report(season) is some(report) { "\n{report}" } else { "" }
+  ending = replay_if_over(season)
   News {
     female: screen.news(female_before, season.view(:female)) + ending,
     male: screen.news(male_before, season.view(:male)) + ending,
   }
+}
+
+// Has the server move a bird whose turn it is, and returns what that bird's mate is told.
+pub fn play_for_server(edit season: Season, bird: Bird) -> Text {
+  before = season.view(bird.mate())
+  season.play_for_server(bird) catch _ { panic("the server chooses only allowed moves") }
+  screen.news(before, season.view(bird.mate())) + replay_if_over(season)
+}
+
+fn replay_if_over(season: Season) -> Text {
+  if replay.report(season) is some(report) { "\n{report}" } else { "" }
 }
