@@ -1,11 +1,12 @@
 // What a player can type.
 import ./cards { max_hunger }
 import ./dealer { Level }
-import ./game { Move }
+import ./game { Bird, Move }
 import ./state { minutes_kept_empty }
 
 pub type Command =
   | new(Level)
+  | practice(level: Level, bird: Bird)
   | join(code: Text)
   | play(move: Move, times: Int)
   | again(Level?)
@@ -18,6 +19,8 @@ pub type Command =
 pub const help = """
   Commands:
     new [LEVEL]    build a nest, where LEVEL is easy, normal or hard
+    practice [LEVEL] [female|male]
+                   build a nest where the server plays your mate
     join CODE      take a seat at a nest
     sit [HOURS]    cover the eggs for an hour, or up to HOURS while it's your move
     fish HOURS     play your trip of that length
@@ -60,6 +63,10 @@ pub fn parse(line: [u8]) -> Command? {
   match text.words().list() {
     ["new"] => :new(:normal)
     ["new", level] => :new(try Level.from_name(level))
+    ["practice"] => :practice(:normal, :female)
+    ["practice", word] if Bird.from_name(word) is some(bird) => :practice(:normal, bird)
+    ["practice", level] => :practice(try Level.from_name(level), :female)
+    ["practice", level, bird] => :practice(try Level.from_name(level), try Bird.from_name(bird))
     ["join", code] => :join(code)
     ["sit"] => :play(:sit, 1)
     ["sit", hours] => :play(:sit, try parse_hours(hours))
@@ -88,5 +95,10 @@ expect parse("help me") is none
 expect parse([0xff]) is none
 expect parse("new") == :new(:normal) and parse("new hard") == :new(:hard)
 expect parse("new nest") is none
+expect parse(each("practice", "practice normal", "practice female")) == :practice(:normal, :female)
+expect parse("practice hard") == :practice(:hard, :female)
+expect parse("practice male") == :practice(:normal, :male)
+expect parse("Practice Easy Male") == :practice(:easy, :male)
+expect parse(each("practice nest", "practice male male", "practice easy male now")) is none
 expect parse("fish 3h") == :play(:fish(3), 1) and parse("sit 4") == :play(:sit, 4)
 expect parse(each("fish", "sit 0", "fish -3", "sit 99999999999999999999")) is none

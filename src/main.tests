@@ -7,7 +7,7 @@ import ./game { Bird }
 import ./screen
 
 const gone = "Your mate has gone. Their seat is kept.\n"
-const no_seat = "No seat has that code.\n"
+pub const no_seat = "No seat has that code.\n"
 
 pub fn with_server(scenario: fn()) {
   scenarios.run(main, settings: ["--listen", "127.0.0.1:8090"], scenario)
@@ -18,7 +18,7 @@ pub fn send(connection: Str, text: Str) -> Text {
   write_bytes(connection, text, 1s).bytes().utf8_lossy()
 }
 
-fn receive(connection: Str) -> Text { send(connection, "") }
+pub fn receive(connection: Str) -> Text { send(connection, "") }
 
 test "a player is greeted, may slip, and can quit" with scenarios {
   with_server(() => {
@@ -214,7 +214,7 @@ test "a player who comes back is told if their mate went in the meantime" with s
 }
 
 // Opens a new connection, and returns the reply to its first line.
-fn call_in(connection: Str, line: Str) -> Text {
+pub fn call_in(connection: Str, line: Str) -> Text {
   expect receive(connection).starts_with("Shifts on the Nest")
   send(connection, line)
 }
@@ -412,6 +412,7 @@ data Guestbook { places: Map<Visitor, Place> = Map(), codes: List<(Text, Place)>
 fn line_for(command: Command) -> Text {
   match command {
     :new(level) => "new {level.name}"
+    :practice(level, bird) => "practice {level.name} {bird.name}"
     :join(code) => "join {codec.hex(code.first_bytes(20))}"
     :play(:sit, times) => "sit {times}"
     :play(move, _) => screen.as_typed(move)
@@ -484,7 +485,7 @@ fn Guestbook.take_place(
 ) {
   known = @codes.first_where(((join, _)) => join.trim() == line)?.1
   place = known else Place { nest: @codes.size, bird: :female }
-  if known is none {
+  if line.starts_with("new") {
     @codes.push((invitation(reply), Place { ..place, bird: :male }))
   }
 
@@ -584,6 +585,7 @@ test "each thing that a mate can hear, and each command that they can't" with sc
     (:bob, :send(:new(:easy))),
     (:di, :use_code(3)),  // Di is invited to Bob's new nest, which Bob leaves for Ann's.
     (:bob, :use_code(2)),
+    (:bob, :send(:practice(:easy, :male))),
   ]
   play_out(
     unheard.flat_map(command => [(Visitor.ann, Deed.send(command)), (:bob, :send(command))]) + heard

@@ -20,6 +20,7 @@ data Nest {
   previous: Season? = none,  // the finished season that `season` replaced
   codes: Map<Bird, Text> = Map(),
   players: Map<Bird, Int> = Map(),
+  server: Bird? = none,               // the bird that the server plays
   emptied_at: MonotonicTime? = none,  // none while anybody is at the nest
 }
 
@@ -59,14 +60,27 @@ pub table explain(rejection: Rejection) -> Str {
 
 // Seats a player as the female of a new nest.
 pub fn State.open_nest(edit self, edit tx: Tx, player: Int, level: Level, deal: Deal) {
-  @last_id += 1
-  seat = Seat { nest: NestId(@last_id), bird: :female }
-  @nests.put(seat.nest, Nest { level, season: Season(deal) })
-  @take_seat(edit tx, player, seat)
-  @give_return_code(edit tx, seat)
+  seat = @add_nest(edit tx, player, :female, Nest { level, season: Season(deal) })
   _ = @issue_code(Pass { seat: seat.mate(), is_invitation: true })
   @tell_if_alone(edit tx, seat)
   @show_season(edit tx, seat)
+}
+
+// Seats a player at a new nest, whose other seat is the server's and has no code.
+pub fn State.practice(edit self, edit tx: Tx, player: Int, level: Level, deal: Deal, bird: Bird) {
+  seat = @add_nest(edit tx, player, bird, Nest { level, season: Season(deal), server: bird.mate() })
+  @tell_if_alone(edit tx, seat)
+  @show_season(edit tx, seat)
+  @let_server_play(edit tx, seat.nest)
+}
+
+fn State.add_nest(edit self, edit tx: Tx, builder: Int, bird: Bird, take nest: Nest) -> Seat {
+  @last_id += 1
+  seat = Seat { nest: NestId(@last_id), bird }
+  @nests.put(seat.nest, nest)
+  @take_seat(edit tx, builder, seat)
+  @give_return_code(edit tx, seat)
+  seat
 }
 
 pub fn State.join(edit self, edit tx: Tx, player: Int, code: Str) {
@@ -105,9 +119,12 @@ pub fn State.play(edit self, edit tx: Tx, player: Int, move: Move, times: Int = 
 
   claim every telling.play failed refusal { fails Rejection.illegal(refusal) }
 
-  // Each seat is told its own news, and nothing else.
+  // Each seat is told its own news, of this move or the server's, and nothing else.
   claim before State.tell_seat(_, _, to, lines) {
-    last telling.play returned news and lines == news.to(to.bird)
+    (last telling.play returned news and lines == news.to(to.bird))
+      or (last telling.play_for_server(_, bird) returned told
+        and bird == to.bird.mate()
+        and lines == told)
   }
 
   claim never uses State.tell except [State.tell_seat]
@@ -120,6 +137,18 @@ pub fn State.play(edit self, edit tx: Tx, player: Int, move: Move, times: Int = 
 
   for bird in Bird.all {
     @tell_seat(edit tx, Seat { nest: seat.nest, bird }, news.to(bird))
+  }
+
+  @let_server_play(edit tx, seat.nest)
+}
+
+// Has the server move for as long as it's its turn. That happens in the change that gave it the
+// turn, so nobody can come or go in between.
+fn State.let_server_play(edit self, edit tx: Tx, id: NestId) {
+  bird = @nests.at(id).server else return
+  while @nests.at(id).season.game.turn() == bird {
+    news = telling.play_for_server(edit @nests.at_to_edit(id).season, bird)
+    @tell_seat(edit tx, Seat { nest: id, bird: bird.mate() }, news)
   }
 }
 
@@ -140,6 +169,8 @@ pub fn State.play_again(edit self, edit tx: Tx, player: Int, level: Level, deal:
     @tell_seat(edit tx, listener, "A new {level.name} season begins.")
     @show_season(edit tx, listener)
   }
+
+  @let_server_play(edit tx, seat.nest)
 }
 
 pub fn State.look(edit self, edit tx: Tx, player: Int) { @show_season(edit tx, @seat_of(player)) }
@@ -208,6 +239,10 @@ fn State.close_longest_empty(edit self) {
 fn State.tell_if_alone(edit self, edit tx: Tx, seat: Seat) {
   nest = @nests.at(seat.nest)
   if nest.players.has(seat.bird.mate()) { return }
+  if nest.server is not none {
+    @tell_seat(edit tx, seat, "The server is playing your mate.")
+    return
+  }
 
   code = nest.codes.get(seat.bird.mate()) else panic("each seat has a code")
   notice = if @codes.at(code).is_invitation {

@@ -14,6 +14,7 @@ const max_line_size = 256
 const greeting = """
   Shifts on the Nest: a silent game for two ospreys.
   Type rules to learn it, new to build a nest, or help for all the commands.
+  To try it alone, type practice.
   """
 
 // One address's allowance of commands that cost a search or try a code.
@@ -56,7 +57,8 @@ pub fn handle_connection(edit connection: listener.Connection) {
 
     // People type these lines, so a slip doesn't cost them their connection.
     match command.parse(line) {
-      some(:new(_) | :again(_) | :join(_)) if not rate.spend(seating_rate, address_key, 1) => {
+      some(:new(_) | :practice(_, _) | :again(_) | :join(_))
+          if not rate.spend(seating_rate, address_key, 1) => {
         tell(player, "Too many deals and joins from your address. Try again in a minute.")
       }
       some(parsed) => run_command(player, parsed) catch state.Rejection(rejection) {
@@ -73,6 +75,10 @@ fn run_command(player: Int, parsed: Command) {
     :new(level) => {
       deal = deal_season(level)
       shared_state.change(Shared, (state, tx) => state.open_nest(edit tx, player, level, deal))
+    }
+    :practice(level, bird) => {
+      deal = deal_season(level)
+      shared_state.change(Shared, (state, tx) => state.practice(edit tx, player, level, deal, bird))
     }
     :join(code) => shared_state.change(Shared, (state, tx) => state.join(edit tx, player, code))
     :play(move, times) => {
