@@ -1,7 +1,9 @@
 // A player whose mate the server plays, on the real main.
+import tasks
 import server/scenarios { close, wait }
-import ./main { call_in, no_seat, own_code, receive, send, with_server }
+import ./main { call_in, gone, invitation, no_seat, own_code, pair_up, receive, send, with_server }
 
+const stood_in = "The server stood in for you.\n"
 const playing = "The server is playing your mate.\n"
 
 fn code_line(reply: Str) -> Text {
@@ -17,10 +19,11 @@ fn neglect_eggs(name: Str) -> Text {
   }
 }
 
-test "the greeting and help mention practice" with scenarios {
+test "the greeting and help mention practice, and help has standin" with scenarios {
   with_server(() => {
     expect receive("ann").contains("practice")
     expect send("ann", "help\n").contains("\n  practice [LEVEL] [female|male]\n")
+    expect send("ann", "help\n").contains("\n  standin ")
   })
 }
 
@@ -87,5 +90,124 @@ test "practice shares an address's allowance with new and join" with scenarios {
     _ = send("ann", "join aaaa-aaaa-aaaa\n".repeat(599) + "practice easy\n")
     expect send("ann", "look\n").contains("Hour 0 of 24.")
     expect send("ann", "new\npractice\n").count("Too many deals and joins") == 2
+  })
+}
+
+fn invitation_line(reply: Str) -> Text { "Have your mate connect and type: {invitation(reply)}" }
+
+test "an invitation ends a stand-in, whose moves stand" with scenarios {
+  with_server(() => {
+    opened = send("ann", "new easy\nsit\n")
+    told = send("ann", "standin\n")
+    expect told.starts_with("{playing}Your mate will ") and told.contains(" from hour 0 to ")
+    expect told.contains("Hour 1 of 24.") and told.contains("Your move: ")
+
+    joined = call_in("bob", invitation(opened))
+    board = send("bob", "look\n")
+    expect joined == "You are the male.\n{stood_in}{code_line(joined)}{board}"
+    expect board.contains("Hour 1 of 24.") and not board.contains("\nyou     . ")
+    expect receive("ann") == "Your mate is here.\n"
+
+    told_later = send("ann", "sit\nfeed\n".repeat(7))
+    expect not told_later.contains("Your mate will ")
+    expect told_later.ends_with("It's your mate's move.\n")
+  })
+}
+
+test "a stand-in that made no move leaves no trace" with scenarios {
+  with_server(() => {
+    opened = send("ann", "new easy\n")
+    expect send("ann", "standin\n") == playing
+    joined = call_in("bob", invitation(opened))
+    expect joined == "You are the male.\n{code_line(joined)}{send("bob", "look\n")}"
+    for _ in 0..8 {
+      for name in ["ann", "bob"] { _ = send(name, "leave\n") }
+    }
+
+    replay = send("bob", "replay\n")
+    expect replay.contains("| COLD") and not replay.contains("The server played")
+  })
+}
+
+test "standin's refusals come in order, and a mate hears none of them" with scenarios {
+  already = "The server is already playing your mate.\n"
+  over = "The season is over.\n"
+  with_server(() => {
+    expect call_in("ann", "standin\n") == "You have no nest yet. Type new, or join and a code.\n"
+    _ = pair_up()
+    expect send("ann", "standin\n") == "Your mate is still here.\n"
+    expect receive("bob") == ""
+    for _ in 0..8 {
+      for name in ["ann", "bob"] { _ = send(name, "leave\n") }
+    }
+
+    expect send("bob", "standin\n") == over
+    for opening in ["practice\n", "new\nstandin\n"] {
+      _ = send("cy", opening)
+      expect send("cy", "standin\n") == already
+      _ = neglect_eggs("cy")
+      expect send("cy", "standin\n") == over
+    }
+  })
+}
+
+test "a stand-in outlasts the player who asked for it, but not its season" with scenarios {
+  has_mate_come = each(false, true)
+  with_server(() => {
+    opened = send("ann", "new easy\n")
+    if has_mate_come { _ = send("bob", "{invitation(opened)}quit\n") }
+    alone: Text = if has_mate_come { gone } else { invitation_line(opened) }
+    _ = send("ann", "standin\nsit\n")
+    board = send("ann", "look\n")
+    close("ann")
+    wait(14m)
+    expect call_in("ann", own_code(opened)) == "You are the female.\n{alone}{playing}{board}"
+
+    replay = neglect_eggs("ann")
+    close("ann")
+    expect call_in("ann", own_code(opened)) == "You are the female.\n{alone}{replay}"
+    expect send("ann", "again\n") == "A new easy season begins.\n{alone}{send("ann", "look\n")}"
+    expect send("ann", "sit\n") == "You will sit from hour 0 to 1.\nWaiting for your mate.\n"
+    expect send("ann", "standin\n").starts_with("{playing}Your mate will ")
+    expect call_in("ann's phone", own_code(opened))
+      .starts_with("You are the female.\n{alone}{playing}Type replay to see your last season.\n\n")
+  })
+}
+
+test "a mate who missed the end is told of the stand-in, until another season begins"
+    with scenarios {
+  has_next_begun = each(false, true)
+  with_server(() => {
+    (anns_code, _) = pair_up()
+    close("ann")
+    _ = send("bob", "standin\n")
+    replay = neglect_eggs("bob")
+    if has_next_begun { _ = send("bob", "again\n") }
+    returned = call_in("ann", anns_code)
+    expect returned
+      == if has_next_begun {
+        "You are the female.\nType replay to see your last season.\n{send("ann", "look\n")}"
+      } else {
+        "You are the female.\n{stood_in}{replay}"
+      }
+
+    expect not call_in("ann's phone", anns_code).contains(stood_in)
+  })
+}
+
+test "a mate who comes back just as a stand-in is asked for has the seat either way"
+    with scenarios {
+  with_server(() => {
+    (_, bobs_code) = pair_up()
+    close("bob")
+    _ = send("ann", "sit\n")
+    _ = receive("bob")
+    lines: List<(Text, Text)> = [("ann", "standin\n"), ("bob", bobs_code)]
+    replies = simulate(only: [], () => tasks.map(lines, ((name, line)) => send(name, line)))
+    has_server_moved = replies[0].contains("Your mate will ")
+    expect replies[0].contains("Your mate is still here.") != has_server_moved
+    expect replies[1].contains(stood_in) == has_server_moved
+    expect replies[1].contains("Your move: ") != has_server_moved
+    expect not send("ann", "leave\n".repeat(8)).contains("Your mate will ")
   })
 }

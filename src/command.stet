@@ -8,6 +8,7 @@ pub type Command =
   | new(Level)
   | practice(level: Level, bird: Bird)
   | join(code: Text)
+  | standin
   | play(move: Move, times: Int)
   | again(Level?)
   | look
@@ -22,6 +23,7 @@ pub const help = """
     practice [LEVEL] [female|male]
                    build a nest where the server plays your mate
     join CODE      take a seat at a nest
+    standin        have the server play your mate's empty seat this season
     sit [HOURS]    cover the eggs for an hour, or up to HOURS while it's your move
     fish HOURS     play your trip of that length
     feed           eat a fish from the nest, which takes an hour
@@ -68,6 +70,7 @@ pub fn parse(line: [u8]) -> Command? {
     ["practice", level] => :practice(try Level.from_name(level), :female)
     ["practice", level, bird] => :practice(try Level.from_name(level), try Bird.from_name(bird))
     ["join", code] => :join(code)
+    ["standin"] => :standin
     ["sit"] => :play(:sit, 1)
     ["sit", hours] => :play(:sit, try parse_hours(hours))
     ["fish", hours] => :play(:fish(try parse_hours(hours)), 1)

@@ -6,7 +6,7 @@ import ./command { Command }
 import ./game { Bird }
 import ./screen
 
-const gone = "Your mate has gone. Their seat is kept.\n"
+pub const gone = "Your mate has gone. Their seat is kept.\n"
 pub const no_seat = "No seat has that code.\n"
 
 pub fn with_server(scenario: fn()) {
@@ -102,7 +102,7 @@ test "of players who take up an invitation at once, only one gets the seat" with
 }
 
 // Seats Ann as the female and Bob as the male, and returns their own codes.
-fn pair_up() -> (Text, Text) {
+pub fn pair_up() -> (Text, Text) {
   opened = send("ann", "new easy\n")
   joined = send("bob", invitation(opened))
   _ = receive("ann")
@@ -417,6 +417,7 @@ fn line_for(command: Command) -> Text {
     :play(:sit, times) => "sit {times}"
     :play(move, _) => screen.as_typed(move)
     :again(level) => "again {level?.name else ""}"
+    :standin => "standin"
     :look => "look"
     :replay => "replay"
     :rules => "rules"
@@ -561,6 +562,7 @@ test "each thing that a mate can hear, and each command that they can't" with sc
   unheard: List<Command> = [
     :look,
     :replay,
+    :standin,
     :rules,
     :help,
     :join("hurry"),

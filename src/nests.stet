@@ -3,6 +3,7 @@ part of state
 
 const code_letters = "abcdefghjkmnpqrstuvwxyz23456789"  // None of these looks like another.
 pub const minutes_kept_empty = 15
+const server_notice = "The server is playing your mate."
 
 type NestId = distinct Int
 
@@ -13,6 +14,10 @@ fn Seat.mate(self) -> Seat { Seat { nest: @nest, bird: @bird.mate() } }
 // What a code is good for. An invitation works only once, since the mate knows it.
 data Pass { seat: Seat, is_invitation: Bool }
 
+// A seat that the server plays, in practice or as a stand-in. A stand-in ends with its season, but
+// this is kept until the next begins, so that whoever takes the seat can be told of its moves.
+data ServerSeat { bird: Bird, is_practice: Bool, has_moved: Bool = false }
+
 // A bird that's missing from `players` has nobody connected to it.
 data Nest {
   level: Level,
@@ -20,9 +25,11 @@ data Nest {
   previous: Season? = none,  // the finished season that `season` replaced
   codes: Map<Bird, Text> = Map(),
   players: Map<Bird, Int> = Map(),
-  server: Bird? = none,               // the bird that the server plays
+  server: ServerSeat? = none,
   emptied_at: MonotonicTime? = none,  // none while anybody is at the nest
 }
+
+fn Nest.is_practice(self) -> Bool { @server is some(server) and server.is_practice }
 
 // Such a nest is closed to players at once, though it's only swept away later.
 fn Nest.has_expired(self, now: MonotonicTime) -> Bool {
@@ -47,15 +54,19 @@ pub type Rejection =
   | own_nest
   | season_under_way
   | no_replay
+  | mate_is_here
+  | server_is_playing
   | illegal(Refusal)
 
 pub table explain(rejection: Rejection) -> Str {
-  :no_nest          => "You have no nest yet. Type new, or join and a code."
-  :unknown_code     => "No seat has that code."
-  :own_nest         => "You're already at that nest."
-  :season_under_way => "A season is under way. Type look to see it."
-  :no_replay        => "No season has finished at this nest yet."
-  :illegal(refusal) => screen.explain(refusal)
+  :no_nest           => "You have no nest yet. Type new, or join and a code."
+  :unknown_code      => "No seat has that code."
+  :own_nest          => "You're already at that nest."
+  :season_under_way  => "A season is under way. Type look to see it."
+  :no_replay         => "No season has finished at this nest yet."
+  :mate_is_here      => "Your mate is still here."
+  :server_is_playing => "The server is already playing your mate."
+  :illegal(refusal)  => screen.explain(refusal)
 }
 
 // Seats a player as the female of a new nest.
@@ -68,8 +79,9 @@ pub fn State.open_nest(edit self, edit tx: Tx, player: Int, level: Level, deal: 
 
 // Seats a player at a new nest, whose other seat is the server's and has no code.
 pub fn State.practice(edit self, edit tx: Tx, player: Int, level: Level, deal: Deal, bird: Bird) {
-  seat = @add_nest(edit tx, player, bird, Nest { level, season: Season(deal), server: bird.mate() })
-  @tell_if_alone(edit tx, seat)
+  server = ServerSeat { bird: bird.mate(), is_practice: true }
+  seat = @add_nest(edit tx, player, bird, Nest { level, season: Season(deal), server })
+  @tell_seat(edit tx, seat, server_notice)
   @show_season(edit tx, seat)
   @let_server_play(edit tx, seat.nest)
 }
@@ -98,12 +110,29 @@ pub fn State.join(edit self, edit tx: Tx, player: Int, code: Str) {
 
   @tell_if_alone(edit tx, seat)
   nest = @nests.at(seat.nest)
-  if nest.previous is not none and nest.season.game.outcome() is none {
+  is_under_way = nest.season.game.outcome() is none
+  is_server_playing = nest.is_practice() or (nest.server is not none and is_under_way)
+  has_earlier_replay = nest.previous is not none and is_under_way
+  if is_server_playing { @tell_seat(edit tx, seat, server_notice) }
+  if has_earlier_replay {
     @tell_seat(edit tx, seat, "Type replay to see your last season.")
   }
 
   @show_season(edit tx, seat)
   @tell_seat(edit tx, seat.mate(), "Your mate is here.")
+}
+
+// Has the server play the player's mate, until they take their seat or the season ends.
+pub fn State.stand_in(edit self, edit tx: Tx, player: Int) {
+  seat = @seat_of(player)
+  edit nest = @nests.at_to_edit(seat.nest)
+  if nest.season.game.outcome() is not none { fail Rejection.illegal(:season_over) }
+  if nest.players.has(seat.bird.mate()) { fail Rejection.mate_is_here }
+  if nest.server is not none { fail Rejection.server_is_playing }
+
+  nest.server = ServerSeat { bird: seat.bird.mate(), is_practice: false }
+  @tell_seat(edit tx, seat, server_notice)
+  @let_server_play(edit tx, seat.nest)
 }
 
 // Makes a move, and repeats it up to `times` in all while the rules allow it.
@@ -145,10 +174,12 @@ pub fn State.play(edit self, edit tx: Tx, player: Int, move: Move, times: Int = 
 // Has the server move for as long as it's its turn. That happens in the change that gave it the
 // turn, so nobody can come or go in between.
 fn State.let_server_play(edit self, edit tx: Tx, id: NestId) {
-  bird = @nests.at(id).server else return
-  while @nests.at(id).season.game.turn() == bird {
-    news = telling.play_for_server(edit @nests.at_to_edit(id).season, bird)
-    @tell_seat(edit tx, Seat { nest: id, bird: bird.mate() }, news)
+  server = @nests.at(id).server else return
+  while @nests.at(id).season.game.turn() == server.bird {
+    edit nest = @nests.at_to_edit(id)
+    nest.server = ServerSeat { ..server, has_moved: true }
+    news = telling.play_for_server(edit nest.season, server.bird)
+    @tell_seat(edit tx, Seat { nest: id, bird: server.bird.mate() }, news)
   }
 }
 
@@ -165,8 +196,10 @@ pub fn State.play_again(edit self, edit tx: Tx, player: Int, level: Level, deal:
   edit nest = @nests.at_to_edit(seat.nest)
   nest.level = level
   nest.previous = replace(edit nest.season, Season(deal))
+  if not nest.is_practice() { nest.server = none }
   for listener in [seat, seat.mate()] {
     @tell_seat(edit tx, listener, "A new {level.name} season begins.")
+    @tell_if_alone(edit tx, listener)
     @show_season(edit tx, listener)
   }
 
@@ -196,9 +229,14 @@ fn State.take_seat(edit self, edit tx: Tx, player: Int, seat: Seat) {
     @tell(edit tx, previous, "Another connection has taken your seat, using your code.")
   }
 
-  @nests.at_to_edit(seat.nest).players[seat.bird] = player
+  edit nest = @nests.at_to_edit(seat.nest)
+  stand_in = if nest.server?.bird == seat.bird { nest.server.take() } else { none }
+  nest.players[seat.bird] = player
   @players.at_to_edit(player).seat = seat
   @tell(edit tx, player, "You are the {seat.bird.name}.")
+  if stand_in is some(ended) and ended.has_moved {
+    @tell(edit tx, player, "The server stood in for you.")
+  }
 }
 
 // Gives up the player's seat, if they have one.
@@ -238,13 +276,9 @@ fn State.close_longest_empty(edit self) {
 // If the other seat is empty, tells a player that their mate has gone, or has yet to be invited in.
 fn State.tell_if_alone(edit self, edit tx: Tx, seat: Seat) {
   nest = @nests.at(seat.nest)
-  if nest.players.has(seat.bird.mate()) { return }
-  if nest.server is not none {
-    @tell_seat(edit tx, seat, "The server is playing your mate.")
-    return
-  }
+  if nest.players.has(seat.bird.mate()) or nest.is_practice() { return }
 
-  code = nest.codes.get(seat.bird.mate()) else panic("each seat has a code")
+  code = nest.codes.get(seat.bird.mate()) else panic("a person's seat has a code")
   notice = if @codes.at(code).is_invitation {
     "Have your mate connect and type: join {code}"
   } else {

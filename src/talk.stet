@@ -81,6 +81,7 @@ fn run_command(player: Int, parsed: Command) {
       shared_state.change(Shared, (state, tx) => state.practice(edit tx, player, level, deal, bird))
     }
     :join(code) => shared_state.change(Shared, (state, tx) => state.join(edit tx, player, code))
+    :standin => shared_state.change(Shared, (state, tx) => state.stand_in(edit tx, player))
     :play(move, times) => {
       shared_state.change(Shared, (state, tx) => state.play(edit tx, player, move, times))
     }
