@@ -16,6 +16,8 @@ const cost_of_warmth = 3
 const hours_of_hope = 2
 
 pub fn choose(view: View) -> Move {
+  claim view.allowed_moves.has(result) or result is :leave  // A bird can always leave on its turn.
+
   errand = best_errand(view)
   if view.allowed_moves.has(:sit) and not should_hand_over(view, errand) { :sit } else { errand }
 }

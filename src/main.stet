@@ -27,6 +27,7 @@ claim never uses replay.report except [
 claim never uses telling.look except [state.State.show_season]
 claim never uses telling.play except [state.State.play]
 claim never uses telling.play_for_server except [state.State.let_server_play]
+claim never uses season.Season.play_for_server except [telling.play_for_server]
 claim never uses telling.last_replay except [state.State.last_replay]
 
 data Options is cli.Cli {

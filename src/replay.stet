@@ -75,8 +75,14 @@ fn compare(season: Season) -> Text {
 
 // Joins each bird's adjoining steps, and returns the runs in the order that they began.
 fn runs(steps: [Step]) -> List<Run> {
+  claim if steps.all(step => step.move.hours() >= 1) { cover_same_hours(result, steps) }
+
   var found = List<Run>()
-  for step in steps {
+  for done, step in steps {
+    invariant if steps.all(each => each.move.hours() >= 1) {
+      cover_same_hours(found, steps[..done]) and found.all(run => run.from < run.to)
+    }
+
     if found.find_where(run => run.bird == step.bird and run.to == step.hour) is some(at) {
       found[at].to = step.end()
     } else {
@@ -85,6 +91,13 @@ fn runs(steps: [Step]) -> List<Run> {
   }
 
   found
+}
+
+spec fn cover_same_hours(listed: [Run], steps: [Step]) -> Bool {
+  every bird: Bird, hour: Int {
+    listed.any(run => run.bird == bird and run.from <= hour < run.to)
+      == steps.any(step => step.bird == bird and step.hour <= hour < step.hour + step.move.hours())
+  }
 }
 
 fn row(label: Str, played: Str, checked: Str) -> Text {

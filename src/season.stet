@@ -71,6 +71,7 @@ proof fn past_is_settled(forecast: Forecast, steps: [Step], step: Step, end: Int
 pub fn Season.new(deal: Deal) -> Season {
   // The pair play the very season that was checked.
   claim result.deal == deal and result.game == Game(deal.setup) and result.steps.is_empty()
+  claim result.server_steps.is_empty()
 
   Season { deal, game: Game(deal.setup), steps: [], server_steps: [] }
 }
@@ -86,6 +87,7 @@ pub fn Season.play(edit self, bird: Bird, move: Move) {
   claim if succeeds { (old @game).after(move) == @game }
   claim if succeeds { (old self).after(bird, move) == self }
   claim @deal == old @deal
+  claim @server_steps == old @server_steps
 
   hour = @game.hour
   @game.play(bird, move)
@@ -104,6 +106,7 @@ pub fn Season.play_up_to(edit self, bird: Bird, move: Move, times: Int) {
   claim if fails reason { (old @game).refusal(bird, move) == reason }
   claim if fails { identical(self, old self) }
   claim if succeeds { after_repeats(old self, bird, move, max(times, 1)) == self }
+  claim @server_steps == old @server_steps
 
   @play(bird, move)
   for made in 1..times {
@@ -117,10 +120,30 @@ pub fn Season.play_up_to(edit self, bird: Bird, move: Move, times: Int) {
 // Makes the server's move for a bird whose turn it is. If that's a sit, it carries on for as long
 // as it has the turn and chooses to sit.
 pub fn Season.play_for_server(edit self, bird: Bird) {
+  claim succeeds == ((old @game).turn() == bird)
+  claim before Season.play(season, mover, made) {
+    mover == bird and made == instinct.choose(season.view(bird))
+  }
+
+  // The server is credited with these moves and no others. A person could have made them all by one
+  // command.
+  spec earlier = (old @steps).size
+  claim @server_steps == old @server_steps + @steps[earlier..]
+  claim if succeeds {
+    @steps.size > earlier
+      and after_repeats(old self, bird, @steps[earlier].move, @steps.size - earlier) is some(typed)
+      and typed.steps == @steps
+      and typed.game == @game
+  }
+
   first = @steps.size
   move = instinct.choose(@view(bird))
   @play(bird, move)
   while move is :sit and @game.turn() == bird and instinct.choose(@view(bird)) is :sit {
+    invariant @steps.size > first and @steps[first].move == move
+    invariant after_repeats(old self, bird, move, @steps.size - first) == self
+
+    proof one_more_repeat(old self, self, bird, move, @steps.size - first)
     @play(bird, move)
   }
 
@@ -138,6 +161,16 @@ pub spec fn after_repeats(season: Season, bird: Bird, move: Move, times: Int) ->
 
   if times <= 0 or season.game.refusal(bird, move) is not none { return season }
   after_repeats(try season.after(bird, move), bird, move, times - 1)
+}
+
+proof fn one_more_repeat(season: Season, end: Season, bird: Bird, move: Move, times: Int) {
+  require times >= 0 and after_repeats(season, bird, move, times) == end
+  claim after_repeats(season, bird, move, times + 1) == after_repeats(end, bird, move, 1)
+  decreases times
+
+  if times == 0 or season.game.refusal(bird, move) is not none { return }
+  next = season.after(bird, move) else return
+  one_more_repeat(next, end, bird, move, times - 1)
 }
 
 // `play`, in a form that a claim can call.

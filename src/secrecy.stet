@@ -1,12 +1,14 @@
 // Proves that until a season is over, nothing that a player is told of it depends on their mate's
-// hand, beyond the mate's moves and the catches that have landed. Nothing calls this code.
+// hand, beyond the mate's moves and the catches that have landed. Nor does the server's choice of
+// move. Nothing calls this code.
 import ./dealer { Deal }
 import ./game { Bird, Move, Refusal, catch_of, moves_with }
+import ./instinct
 import ./season { Season, after_repeats }
 import ./telling
 
-// Two seasons that look alike to a bird may differ in its mate's hunger, meal, trips and catch, and
-// in the dealer's schedule.
+// Two seasons that look alike to a bird may differ in its mate's hunger, meal, trips and catch, in
+// the dealer's schedule, and in which moves were the server's.
 spec fn look_alike(a: Season, b: Season, bird: Bird) -> Bool {
   a.steps == b.steps
     and a.game.forecast == b.game.forecast
@@ -108,6 +110,40 @@ pub fn mates_move_shows_nothing(
   }
 
   replies
+}
+
+// And it goes for a move that the server makes for the bird's mate, if that's the same in both.
+pub fn servers_move_shows_nothing(edit a: Season, edit b: Season, bird: Bird) -> (Text, Text) {
+  proved require look_alike(a, b, bird)
+  spec earlier = (old a).steps.size
+  claim if a.steps == b.steps
+      and no_catch_differs(old a, old b, a, bird, bird.mate(), a.steps[earlier].move) {
+    (is_over(a) and is_over(b)) or (result.0 == result.1 and look_alike(a, b, bird))
+  }
+
+  mate = bird.mate()
+  told = (telling.play_for_server(edit a, mate), telling.play_for_server(edit b, mate))
+  spec move = a.steps[earlier].move
+  spec times = a.steps.size - earlier
+  proof mates_hand_is_hidden(old a, old b, bird, move)
+  proof if a.steps == b.steps
+      and no_catch_differs(old a, old b, a, bird, mate, move)
+      and after_repeats(old a, mate, move, times) is some(end_a)
+      and after_repeats(old b, mate, move, times) is some(end_b) {
+    runs_stay_alike(old a, old b, end_a, end_b, bird, mate, move, (times, times))
+    if not is_over(a) { mates_hand_is_hidden(a, b, bird, move) }
+  }
+
+  told
+}
+
+// In seasons that look alike to a bird, the server chooses the same move for it.
+pub fn server_plays_blind(a: Season, b: Season, bird: Bird) -> (Move, Move) {
+  proved require look_alike(a, b, bird)
+  claim result.0 == result.1
+
+  proof mates_hand_is_hidden(a, b, bird, :leave)
+  (instinct.choose(a.view(bird)), instinct.choose(b.view(bird)))
 }
 
 pub type Reply = news(Text) | refused(Refusal)
