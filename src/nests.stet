@@ -19,7 +19,7 @@ data Pass { seat: Seat, is_invitation: Bool }
 data ServerSeat { bird: Bird, is_practice: Bool, has_moved: Bool = false }
 
 // A bird that's missing from `players` has nobody connected to it.
-data Nest {
+type Nest {
   level: Level,
   season: Season,
   previous: Season? = none,  // the finished season that `season` replaced
@@ -28,6 +28,7 @@ data Nest {
   server: ServerSeat? = none,
   emptied_at: MonotonicTime? = none,  // none while anybody is at the nest
 }
+  claim if @server is some(seat) { not @players.has(seat.bird) }
 
 fn Nest.is_practice(self) -> Bool { @server is some(server) and server.is_practice }
 
@@ -36,15 +37,26 @@ fn Nest.has_expired(self, now: MonotonicTime) -> Bool {
   @emptied_at is some(emptied) and now - emptied >= 1m * minutes_kept_empty
 }
 
-// Each nest that's still open has the seasons that it had.
+// Each nest that's still open has the seasons that it had, and the server has gained no seat there.
 spec fn keeps_seasons(before: State, after: State) -> Bool {
   every id: NestId {
     if after.nests.get(id) is some(nest) {
       before.nests.get(id) is some(was)
         and nest.season == was.season
         and nest.previous == was.previous
+        and (nest.server is none or nest.server == was.server)
     }
   }
+}
+
+spec fn is_servers_turn(state: State, id: NestId) -> Bool {
+  state.nests.get(id) is some(nest)
+    and nest.server is some(server)
+    and nest.season.game.turn() == server.bird
+}
+
+spec fn nobody_waits_on_server(state: State) -> Bool {
+  every id: NestId { not is_servers_turn(state, id) }
 }
 
 // Why a command did nothing.
@@ -87,6 +99,12 @@ pub fn State.practice(edit self, edit tx: Tx, player: Int, level: Level, deal: D
 }
 
 fn State.add_nest(edit self, edit tx: Tx, builder: Int, bird: Bird, take nest: Nest) -> Seat {
+  claim every id: NestId {
+    if is_servers_turn(self, id) {
+      if id == result.nest { nest.server is not none } else { is_servers_turn(old self, id) }
+    }
+  }
+
   @last_id += 1
   seat = Seat { nest: NestId(@last_id), bird }
   @nests.put(seat.nest, nest)
@@ -174,8 +192,33 @@ pub fn State.play(edit self, edit tx: Tx, player: Int, move: Move, times: Int = 
 // Has the server move for as long as it's its turn. That happens in the change that gave it the
 // turn, so nobody can come or go in between.
 fn State.let_server_play(edit self, edit tx: Tx, id: NestId) {
+  claim every other: NestId {
+    is_servers_turn(self, other) == (other != id and is_servers_turn(old self, other))
+  }
+
+  // It never moves a bird that somebody is connected to.
+  claim before telling.play_for_server(_, bird) {
+    (old self).nests.get(id) is some(found) and not found.players.has(bird)
+  }
+
+  // The news goes to that bird's mate.
+  claim before State.tell_seat(_, _, to, lines) {
+    last telling.play_for_server(_, bird) returned told
+      and to == Seat { nest: id, bird: bird.mate() }
+      and lines == told
+  }
+
+  claim never uses State.tell except [State.tell_seat]
+
   server = @nests.at(id).server else return
   while @nests.at(id).season.game.turn() == server.bird {
+    invariant @nests.get(id)?.server?.bird == server.bird
+    invariant every other: NestId {
+      if other != id {
+        is_servers_turn(self, other) == is_servers_turn(old self, other)
+      }
+    }
+
     edit nest = @nests.at_to_edit(id)
     nest.server = ServerSeat { ..server, has_moved: true }
     news = telling.play_for_server(edit nest.season, server.bird)
@@ -275,6 +318,8 @@ fn State.close_longest_empty(edit self) {
 
 // If the other seat is empty, tells a player that their mate has gone, or has yet to be invited in.
 fn State.tell_if_alone(edit self, edit tx: Tx, seat: Seat) {
+  claim identical(@nests, old @nests)
+
   nest = @nests.at(seat.nest)
   if nest.players.has(seat.bird.mate()) or nest.is_practice() { return }
 
@@ -289,6 +334,8 @@ fn State.tell_if_alone(edit self, edit tx: Tx, seat: Seat) {
 }
 
 fn State.give_return_code(edit self, edit tx: Tx, seat: Seat) {
+  claim keeps_seasons(old self, self)
+
   code = @issue_code(Pass { seat, is_invitation: false })
   @tell_seat(edit tx, seat, "If you're cut off, come back with your own code: join {code}")
 }
@@ -315,11 +362,14 @@ fn random_code() -> Text {
 }
 
 fn State.tell_seat(edit self, edit tx: Tx, seat: Seat, lines: Str) {
+  claim identical(@nests, old @nests)
+
   player = @nests.at(seat.nest).players.get(seat.bird) else return
   @tell(edit tx, player, lines)
 }
 
 fn State.show_season(edit self, edit tx: Tx, seat: Seat) {
+  claim identical(@nests, old @nests)
   claim before State.tell_seat(_, _, to, lines) {
     to == seat
       and last telling.look(_, bird) returned shown

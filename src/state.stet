@@ -30,6 +30,9 @@ pub type State {
   max_empty_nests: Size = 10_000,
   last_id: Int = 0,
 }
+  claim every pub method {
+    if nobody_waits_on_server(old self) { nobody_waits_on_server(self) }
+  }
 
 fn State.visit_tables(edit self, edit visitor: Visitor) {
   @players.visit(edit visitor)
