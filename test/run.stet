@@ -1,5 +1,5 @@
-// Over real sockets, fills the built server with empty nests, and then has many pairs play the
-// longest season at once.
+// Over real sockets, fills the built server with empty nests, and then has many players practice,
+// and many pairs play, the longest season at once.
 import exec
 import net
 import settings
@@ -49,6 +49,25 @@ fn play_season(port: net.Port) {
   }
 }
 
+// Returns the longest that the server took to answer a move.
+fn practice_season(client: net.Conn) -> Duration {
+  endings: List<Str> = ["Your move: ", "Type again"]
+  client.add("practice hard male\n".bytes)
+  var screen = read_until(client, endings), slowest = 0s
+  while rest_of_line(screen, "Your move: ") is some(offered) {
+    sent_at = Clock.monotonic()
+    client.add("{choose(offered)}\n".bytes)
+    screen = read_until(client, endings)
+    slowest = max(slowest, Clock.monotonic() - sent_at)
+  }
+
+  if not screen.contains("The server played the female from hour 0 to ") {
+    panic("the replay doesn't have the server's run")
+  }
+
+  slowest
+}
+
 // The server limits each address's deals, so a crowd needs many loopback addresses.
 fn connect_from(number: Int, port: net.Port) -> net.Conn {
   :ok(client) = Sockets.open(:ipv4) else panic("there's no socket")
@@ -90,7 +109,12 @@ fn main() {
   if Exec.stream(server, :output)?.next() is none { panic("the server didn't start") }
 
   // A Mac has only one loopback address.
-  if Process.system() is not :macos { overfill_with_empty_nests(port) }
+  if Process.system() is not :macos {
+    overfill_with_empty_nests(port)
+    waits = tasks.map_index(pair_count, at => practice_season(connect_from(at + 1, port)))
+    if waits.any(wait => wait > 1s) { panic("the server took over a second to answer a move") }
+  }
+
   _ = tasks.map_index(pair_count, _ => play_season(port))
 
   // On Windows, :term is a kill.
