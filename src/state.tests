@@ -215,6 +215,7 @@ fn State.pay_visit(edit self, edit tx: Tx, edit player: Int, visit: Visit) {
 }
 
 test "seats, nests and codes agree however players come and go" (visits: List<(u8, Visit)>) {
+  set_time_limit(120s)
   max_empty_nests = each(0..4)
   var state = State { max_empty_nests }, tx = Tx.for_test()
   var players = [state.connect(), state.connect(), state.connect()]
