@@ -37,6 +37,18 @@ Whoever is earliest on the clock moves next, and on a tie it's the female.
 
 Your hunger can't pass 10. In each hour when neither bird sits, the eggs lose the warmth on that hour's weather card. You win if they have any left at the end. Win or lose, you then see both hands, and a winning schedule beside your own. `again` deals another season, and `replay` shows the last one that finished at your nest.
 
+## Let the server play your mate
+
+`practice [LEVEL] [female|male]` builds a nest where the server plays the other bird, season after season. The defaults are normal and female. No code opens the server's seat.
+
+`standin` has the server play your mate's empty seat, whether they've gone or never came. It stops when they take the seat or the season ends, and its moves stand.
+
+The server moves as soon as it's its turn, and the replay lists the hours that it played. It doesn't keep a nest open when you leave. It goes by a few rules of thumb (src/instinct.stet), and knows only what a person in its seat would. In both seats, each blind to the other's hand, it hatches this many of 1,000 deals (`stet run test/hatch_rates.stet`):
+
+| easy | normal | hard |
+|-|-|-|
+| 829 (83%) | 596 (60%) | 451 (45%) |
+
 ## What's proved, checked and tested
 
 Proved of the game's rules, for every season and move:
@@ -47,9 +59,14 @@ Proved of the game's rules, for every season and move:
 - Each move that's made is added to the record, and the record, played from the deal, gives the game in play. In the replay, your side ends where you did, and the server's ends in hatched eggs. What the replay prints, including its verdict, is only tested.
 
 Proved of what you're told, in either seat (src/secrecy.stet):
-- Until the season is over, the words that you get for a look, a refused move, your own move or your mate's don't depend on your mate's hunger, meal or cards, a catch that's still on its way, or the server's schedule. They depend on the moves that your mate made, but not on how many hours a `sit` asked for.
+- Until the season is over, the words that you get for a look, a refused move, your own move or your mate's, whether a person or the server made it, don't depend on your mate's hunger, meal or cards, a catch that's still on its way, or the server's schedule. They depend on the moves that your mate made, but not on how many hours a `sit` asked for.
 - A move's news, and a board or replay, are addressed to the bird that they were made for. There's no replay until the season is over.
 - `replay` gives the same words whatever is in the season under way, and never shows a season that isn't over. When the nest's season is over, it gives just what `look` does.
+
+Proved of the server's play:
+- Its choice of move doesn't depend on your hunger, meal or cards, a catch that's still on its way, or the winning schedule. Each move that it makes is the one that it chose, and the rules allow it.
+- It never moves a bird whose seat is taken, and no command, arrival or departure leaves the turn with a bird that it plays. When it starts and stops playing a bird is only tested.
+- Its moves are recorded as the server's, and a person's aren't. Joining them into runs adds no hour and loses none. The replay's lines, their order, and cutting a run short when the eggs go cold are only tested.
 
 Proved of coming and going: joining a nest, giving up a seat, being cut off and closing an empty nest change neither the season nor the previous season of any nest that stays open. Which nests stay open is only tested.
 
@@ -67,5 +84,7 @@ Only tested:
 - You're told when your mate's seat is empty, however the two of you come and go.
 - A code leads to its seat until the nest has been empty for 15 minutes or is crowded out, and then opens nothing. A nest never closes while somebody is at it.
 - After `again`, `replay` shows the season that finished last, and a player who joins is pointed to it.
+- The server hatches at least 70% of easy seasons, 45% of normal and 25% of hard. Its moves are told in a person's words, and its sits in a row as one message.
+- The notices and refusals of `practice` and `standin`, and a mate who comes back just as you ask for a stand-in.
 - Pairing, coming back, players who act at once, and the server's limits.
-- 10,001 empty nests, and then 250 pairs playing the longest season at once, on the built server.
+- On the built server: 10,001 empty nests, then 250 players practicing at once with each move answered within a second, and then 250 pairs playing the longest season at once.
