@@ -1,7 +1,7 @@
 # Notes
 
 ## Open questions
-- Should a mate who comes back after a stand-in's season is over be told "The server stood in for you."? The ticket says it of a code that ends the stand-in, and by then the season has ended it. For now they're told until `again` replaces that season. After that, only `replay` says so.
+- Should `log` show the catch of a mate's trip that's still out? The ticket says that a trip's line adds its catch, but rule 4 hides a catch until it lands, and the ticket doesn't name that rule. So rule 4 is kept, and that line reads "Hour 0, mate: fish 4" until the trip lands or the season is over. Your own trip's line has its catch at once.
 
 ## Rules that must always hold
 1. Every season that we're dealt can be won with both hands visible, and the schedule that we're shown afterward wins it.
@@ -13,7 +13,7 @@
    - "Your mate is here." for each `join` that takes my seat, even if I'm still in it on another connection.
    - "Your mate has gone. Their seat is kept." when I give up my seat, by `new` or `practice`, by joining another nest or because my connection ends. It never says which. They hear it again if they come back, or start a season by `again`, while I'm away.
    - The level and their own board, when my `again` starts a season after ours is over.
-   - "The server stood in for you." as they take their seat, if the server has moved their bird since my `standin`.
+   - "The server stood in for you." as they take their seat, if the server has moved their bird since my `standin`. That goes on after the season has ended, until `again` replaces it.
 6. A move that's refused costs me nothing, and on my turn I always have a move.
 7. The replay shows what we really did.
 8. I'm told when my mate's seat is empty, even if it emptied while I was cut off.
@@ -23,6 +23,8 @@
 12. The server's choice of move depends on nothing that a person in its seat couldn't know.
 13. The server never moves my bird while I'm in my seat, and never leaves me waiting on a bird that it plays.
 14. The replay says exactly which moves were the server's.
+15. The log has every move of the season, once each, in the order that they were made.
+16. Asking for the log changes nothing, and my mate hears nothing of it.
 
 ## Other rules
 - An easy season has 24 hours, 8 warmth, 2 fish in the nest and 4 trips in each hand. A normal one has 30, 7, 1 and 4, and a hard one 36, 5, 1 and 5.
@@ -31,7 +33,7 @@
 - `leave` is an hour on the shore, where hunger doesn't grow. So a bird that can't wait any longer pays with the eggs' warmth, and no bird starves.
 - Sitting doesn't warm the eggs up again. The warmth that's left is the pair's score.
 - No season is dealt that could be won without fishing.
-- A trip's length shows on the shared clock as it begins. Its catch isn't shown until it lands.
+- A trip's length shows on the shared clock as it begins. The mate isn't shown its catch until it lands.
 - A trip that would run past the end of the season is refused. Hunger doesn't go below 0, so an early meal is partly wasted.
 - The season is lost as soon as warmth reaches 0, even in its last hour.
 - `sit 4` sits an hour at a time, and stops early when the turn passes or the bird is too hungry. The mate sees the hours that were sat, and not how many were asked for.
@@ -42,10 +44,11 @@
 - Signaling isn't prevented, whether by comings and goings, by timing or by how a run of sits is split up.
 - After a season, `look` shows the replay again, and either player's `again` starts the next for both, at the same level unless it names one. It doesn't wait for the other player.
 - `replay` works on either bird's turn, and gives the words that `look` gave. While a newer season is under way, its last line is "Type look to see the season under way.", and whoever joins the nest is told "Type replay to see your last season." just before the board.
+- Once a season is over, `log` gives both players every trip's catch, even if the eggs went cold before it landed. It doesn't say which moves were the server's.
 - Each player has a private code that takes their seat back, even from a connection that's still open. If nobody has joined her yet, a builder who comes back is shown the invitation again. `new`, `practice`, or joining another nest, gives up the seat that you had.
 - The server's sits come as one message only while they're in a row. Each of its other moves is a message of its own, as a person's would be.
 - Whoever comes back to a practice nest is told "The server is playing your mate.", even if its season is over. At any nest, that line comes before "Type replay to see your last season." `again` doesn't repeat it.
 - In the replay, only a person's move of the same bird breaks a run of the server's moves.
 - An empty nest's 15 minutes start afresh each time that it empties, however its last player left. Its players' own codes and any unused invitation work meanwhile. A player who empties one nest by joining an empty one closes neither, even when 10,000 are being kept.
 - A connection ends after an hour without input (even on the mate's turn), a line of over 256 bytes, a minute of not reading what's waiting to be sent, or when 64 KB of output has backed up at the server.
-- One address may send `new`, `practice`, `again` and `join` 600 times a minute in all. `standin` isn't counted.
+- One address may send `new`, `practice`, `again` and `join` 600 times a minute in all. `standin` and `log` aren't counted.
