@@ -1,7 +1,8 @@
-// The words that a player reads during a season. This module is given only that player's View.
+// The words that a player reads during a season. This module is given only that player's View or
+// log.
 import ./cards { Hand, hours_per_weather, max_hunger, season_hours }
 import ./game { Bird, Move, Refusal }
-import ./season { View, step_during }
+import ./season { LogEntry, View, step_during }
 
 const label_width = 8
 const hour_width = 2
@@ -96,6 +97,17 @@ table phrase(move: Move) -> Str {
   :fish(_) => "be out fishing"
   :feed    => "feed"
   :leave   => "leave the nest"
+}
+
+pub fn log(entries: [LogEntry], reader: Bird) -> Text {
+  if entries.is_empty() { return "No moves yet." }
+  entries.map(entry => log_line(entry, reader)).join("\n")
+}
+
+fn log_line(entry: LogEntry, reader: Bird) -> Text {
+  who = if entry.step.bird == reader { "you" } else { "mate" }
+  caught = if entry.fish is some(fish) { ", catch {fish}" } else { "" }
+  "Hour {entry.step.hour}, {who}: {as_typed(entry.step.move)}{caught}"
 }
 
 pub table explain(refusal: Refusal) -> Str {

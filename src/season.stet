@@ -180,7 +180,8 @@ pub fn Season.after(self, bird: Bird, move: Move) -> Season? {
   next
 }
 
-// All that one bird may know. Until the season is over, what a player is told comes from this.
+// What one bird may know now. Until the season is over, what a player is told comes from this, or
+// from the bird's log.
 pub data View {
   bird: Bird,
   hand: Hand,
@@ -205,4 +206,21 @@ pub fn Season.view(self, bird: Bird) -> View {
     turn: @game.turn(),
     steps: @steps,
   }
+}
+
+// A move in one bird's log. `fish` is the catch of a trip, if that bird may know it.
+pub data LogEntry { step: Step, fish: Int? }
+
+pub fn Season.log(self, reader: Bird) -> List<LogEntry> {
+  @steps.map(step => LogEntry { step, fish: @known_catch(reader, step) })
+}
+
+// A mate's catch is a secret until it lands, or the season is over.
+fn Season.known_catch(self, reader: Bird, step: Step) -> Int? {
+  :fish(hours) = step.move else return none
+  is_still_out = step.end() > @game.hour and @game.outcome() is none
+  if step.bird != reader and is_still_out { return none }
+
+  dealt = if step.bird is :female { @deal.setup.female } else { @deal.setup.male }
+  (dealt.trip(hours) else panic("a trip that was played was dealt")).fish
 }

@@ -27,6 +27,9 @@ pub fn last_replay(season: Season, previous: Season?) -> Text? {
   replay.report(season) else replay.report(try previous, "Type look to see the season under way.")
 }
 
+// Lists the season's moves so far, with the catches that the bird may know.
+pub fn log(season: Season, bird: Bird) -> Text { screen.log(season.log(bird), bird) }
+
 // Makes a move up to `times` in all, and returns what each bird is told of that.
 pub fn play(edit season: Season, bird: Bird, move: Move, times: Int) -> News {
   female_before = season.view(:female)
