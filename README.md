@@ -37,6 +37,16 @@ Whoever is earliest on the clock moves next, and on a tie it's the female.
 
 Your hunger can't pass 10. In each hour when neither bird sits, the eggs lose the warmth on that hour's weather card. You win if they have any left at the end. Win or lose, you then see both hands, and a winning schedule beside your own. `again` deals another season, and `replay` shows the last one that finished at your nest.
 
+To catch up, `log` lists the season's moves, oldest first, with the hour that each began:
+
+    Hour 0, you: fish 3, catch 2
+    Hour 0, mate: sit
+    Hour 1, mate: sit
+    Hour 2, mate: fish 4
+    Hour 3, you: feed
+
+Your own trips show their catch at once, and your mate's when they land or the season ends. The server's moves are listed under the bird that it played. `log` works on either bird's turn, and after the season until `again`. Your mate hears nothing of it.
+
 ## Let the server play your mate
 
 `practice [LEVEL] [female|male]` builds a nest where the server plays the other bird, season after season. The defaults are normal and female. No code opens the server's seat.

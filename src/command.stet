@@ -12,6 +12,7 @@ pub type Command =
   | play(move: Move, times: Int)
   | again(Level?)
   | look
+  | log
   | replay
   | rules
   | help
@@ -30,6 +31,7 @@ pub const help = """
     leave          abandon the nest for an hour
     again [LEVEL]  deal the same pair another season
     look           show the season
+    log            list the season's moves so far (a mate's catch once it lands)
     replay         show the last season that finished at your nest
     rules          explain the game
     help           show this list
@@ -79,6 +81,7 @@ pub fn parse(line: [u8]) -> Command? {
     ["again"] => :again(none)
     ["again", level] => :again(try Level.from_name(level))
     ["look"] => :look
+    ["log"] => :log
     ["replay"] => :replay
     ["rules"] => :rules
     ["help"] => :help

@@ -8,6 +8,7 @@ import ./screen
 
 pub const gone = "Your mate has gone. Their seat is kept.\n"
 pub const no_seat = "No seat has that code.\n"
+const no_moves = "No moves yet.\n"
 
 pub fn with_server(scenario: fn()) {
   scenarios.run(main, settings: ["--listen", "127.0.0.1:8090"], scenario)
@@ -27,6 +28,7 @@ test "a player is greeted, may slip, and can quit" with scenarios {
     expect send("ann", "help\n").starts_with("Commands:\n")
     expect send("ann", "help\n").contains("A nest is kept for 15 minutes")
     expect send("ann", "help\n").contains("\n  replay ")
+    expect send("ann", "help\n").contains("\n  log ")
 
     reply = write_bytes("ann", "quit\nhelp\n", 1s)
     expect reply.bytes() == "Goodbye.\n"
@@ -378,6 +380,56 @@ test "a player who comes back to a second season's replay isn't pointed to anoth
   })
 }
 
+test "log needs a seat, takes no argument, and isn't counted with deals and joins" with scenarios {
+  with_server(() => {
+    expect call_in("ann", "log\n") == "You have no nest yet. Type new, or join and a code.\n"
+    _ = send("ann", "new easy\n")
+    for line in ["log\n", "LOG\n"] { expect send("ann", line) == no_moves }
+    expect send("ann", "log 3\n") == "That isn't a command. Type help for the list.\n"
+
+    expect send("ann", "log\n".repeat(601)) == no_moves.repeat(601)
+    expect send("ann", "new easy\n").starts_with("You are the female.")
+  })
+}
+
+test "log works on either bird's turn, on coming back, and until again" with scenarios {
+  with_server(() => {
+    (anns_code, _) = pair_up()
+    _ = send("ann", "leave\n")
+    _ = receive("bob")
+    expect send("ann", "log\n") == "Hour 0, you: leave\n"
+    expect send("bob", "log\n") == "Hour 0, mate: leave\n"
+
+    close("ann")
+    _ = send("bob", "abandon\n")
+    _ = call_in("ann", anns_code)
+    opening = "Hour 0, you: leave\nHour 0, mate: leave\n"
+    expect send("ann", "log\n") == opening
+
+    _ = neglect_eggs()
+    replay = send("ann", "look\n")
+    ended = send("ann", "log\n")
+    expect ended.starts_with(opening)
+    expect replay.contains("The eggs went cold at hour {ended.lines().size / 2}.")
+
+    _ = send("bob", "again\n")
+    _ = receive("ann")
+    for name in ["ann", "bob"] { expect send(name, "log\n") == no_moves }
+    expect send("ann", "replay\n") == after_again(replay)
+  })
+}
+
+test "a log that's asked for just as a mate moves agrees with the news before it" with scenarios {
+  with_server(() => {
+    _ = pair_up()
+    lines: List<(Text, Text)> = [("bob", "log\n"), ("ann", "sit\n")]
+    replies = simulate(only: [], () => tasks.map(lines, ((name, line)) => send(name, line)))
+    heard = replies[0] + receive("bob")
+    news = "Your mate will sit from hour 0 to 1.\n{send("bob", "look\n")}"
+    expect heard == "{no_moves}{news}" or heard == "{news}Hour 0, mate: sit\n"
+  })
+}
+
 test "guessing codes is slowed, and a season in play carries on" with scenarios {
   with_server(() => {
     _ = pair_up()
@@ -419,6 +471,7 @@ fn line_for(command: Command) -> Text {
     :again(level) => "again {level?.name else ""}"
     :standin => "standin"
     :look => "look"
+    :log => "log"
     :replay => "replay"
     :rules => "rules"
     :help => "help"
@@ -561,6 +614,7 @@ test "a mate hears only moves, comings and goings, and a new season" (deeds: [(V
 test "each thing that a mate can hear, and each command that they can't" with scenarios {
   unheard: List<Command> = [
     :look,
+    :log,
     :replay,
     :standin,
     :rules,
@@ -572,6 +626,8 @@ test "each thing that a mate can hear, and each command that they can't" with sc
   heard: List<(Visitor, Deed)> = [
     (:ann, :send(:play(:leave, 1))),
     (:bob, :sit(2)),
+    (:ann, :send(:log)),
+    (:bob, :send(:log)),
     (:cy, :use_code(2)),  // Bob's own code takes the seat from Bob, who takes it back.
     (:bob, :use_code(2)),
     (:bob, :let_eggs_go_cold),

@@ -251,6 +251,11 @@ pub fn State.play_again(edit self, edit tx: Tx, player: Int, level: Level, deal:
 
 pub fn State.look(edit self, edit tx: Tx, player: Int) { @show_season(edit tx, @seat_of(player)) }
 
+pub fn State.log(self, player: Int) -> Text {
+  seat = @seat_of(player)
+  telling.log(@nests.at(seat.nest).season, seat.bird)
+}
+
 pub fn State.last_replay(self, player: Int) -> Text {
   nest = @nests.at(@seat_of(player).nest)
   telling.last_replay(nest.season, nest.previous) else fail Rejection.no_replay

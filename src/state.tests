@@ -3,6 +3,7 @@ import ./game { Game }
 import ./instinct
 import ./samples
 import ./season { Step }
+import ./solver
 
 // The ids that `paired` gives the two players.
 const ann = 1
@@ -165,6 +166,7 @@ test "in either seat of a dealt season, a player is told the same whatever their
   for step in samples.stray_from(deal, seed).steps {
     for edit state in states {
       state.look(edit tx, listener)
+      state.tell(edit tx, listener, state.log(listener))
       for move in samples.any_moves {
         refusal = season.game.refusal(bird, move) else continue
         expect state.play(edit tx, listener, move) fails :illegal(reason) and reason == refusal
@@ -369,6 +371,96 @@ test "a mate's move breaks a stand-in's run, but a visit doesn't" {
   state.play(edit tx, ann, :sit)
   state.stand_in(edit tx, ann)
   expect state.servers_runs(ann) == runs
+}
+
+// An easy season with the hands that the log's tests need.
+fn easy_deal() -> Deal {
+  trips = List.filled_by(4, i => Trip { hours: i + 2, fish: (i + 2) / 2 })
+  setup = Setup {
+    forecast: [:sun, :sun, :rain, :sun],
+    warmth: 8,
+    fish: 2,
+    female: Hand { hunger: 4, meal: 4, trips },
+    male: Hand { hunger: 3, meal: 4, trips },
+  }
+
+  schedule = solver.find_schedule(setup) else panic("the season can't be won")
+  Deal.checked(setup, schedule) else panic("the schedule doesn't win")
+}
+
+test "the log has each move that was made, and is the same on coming back" {
+  var state = State {}, tx = Tx.for_test()
+  _ = state.connect()
+  _ = state.connect()
+  state.open_nest(edit tx, ann, :easy, easy_deal())
+  seat = state.seat_of(ann)
+  state.play(edit tx, ann, :fish(4))
+  expect state.log(ann) == "Hour 0, you: fish 4, catch 2"
+
+  state.join(edit tx, bob, state.code_for(seat.mate()))
+  expect state.log(bob) == "Hour 0, mate: fish 4"
+  state.play(edit tx, bob, :sit, times: 4)
+  expect state.log(bob) == """
+    Hour 0, mate: fish 4, catch 2
+    Hour 0, you: sit
+    Hour 1, you: sit
+    Hour 2, you: sit
+    Hour 3, you: sit
+    """
+
+  expect state.play(edit tx, ann, :fish(9)) fails :illegal(:no_such_trip)
+  state.play(edit tx, ann, :feed)
+  state.play(edit tx, bob, :leave)
+  hers = """
+    Hour 0, you: fish 4, catch 2
+    Hour 0, mate: sit
+    Hour 1, mate: sit
+    Hour 2, mate: sit
+    Hour 3, mate: sit
+    Hour 4, you: feed
+    Hour 4, mate: leave
+    """
+  expect state.log(ann) == hers
+
+  state.disconnect(edit tx, ann)
+  returned = state.connect()
+  state.join(edit tx, returned, state.code_for(seat))
+  expect state.log(returned) == hers
+}
+
+test "the log lists a stand-in's move under the bird that it played" {
+  var state = State {}, tx = Tx.for_test()
+  _ = state.connect()
+  _ = state.connect()
+  state.open_nest(edit tx, ann, :easy, easy_deal())
+  state.play(edit tx, ann, :sit)
+  state.stand_in(edit tx, ann)
+  state.join(edit tx, bob, state.code_for(state.seat_of(ann).mate()))
+  expect state.log(bob) == "Hour 0, mate: sit\nHour 0, you: feed"
+}
+
+test "the log has the catch of a trip that the cold cut short, until again" {
+  var state = paired(), tx = Tx.for_test()
+  for _ in 0..6 {
+    state.play(edit tx, ann, :sit)
+    state.play(edit tx, bob, :leave)
+  }
+
+  state.play(edit tx, ann, :sit)
+  state.play(edit tx, bob, :fish(5))
+  state.play(edit tx, ann, :leave)
+  expect state.log(ann).ends_with("\nHour 6, mate: fish 5\nHour 7, you: leave")
+
+  state.play(edit tx, ann, :leave)
+  expect state.log(bob)
+    .ends_with("\nHour 6, you: fish 5, catch 3\nHour 7, mate: leave\nHour 8, mate: leave")
+  expect state.log(ann).contains("\nHour 6, mate: fish 5, catch 3\n")
+
+  state.play_again(edit tx, bob, :easy, samples.deal())
+  for player in [ann, bob] {
+    expect state.log(player) == "No moves yet."
+    expect state.last_replay(player).contains("The eggs went cold at hour 9.")
+  }
 }
 
 type Act = visit(Visit) | join(code: u8) | practice(Bird) | standin | move(Move) | play_on | again

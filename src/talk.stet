@@ -92,6 +92,7 @@ fn run_command(player: Int, parsed: Command) {
       shared_state.change(Shared, (state, tx) => state.play_again(edit tx, player, level, deal))
     }
     :look => shared_state.change(Shared, (state, tx) => state.look(edit tx, player))
+    :log => tell(player, shared_state.read(Shared, state => state.log(player)))
     :replay => tell(player, shared_state.read(Shared, state => state.last_replay(player)))
     :rules => tell(player, command.rules)
     :help => tell(player, command.help)
