@@ -177,21 +177,23 @@ test "a stand-in outlasts the player who asked for it, but not its season" with 
 test "a mate who missed the end is told of the stand-in, until another season begins"
     with scenarios {
   has_next_begun = each(false, true)
+  (bird, leaver, stayer) = each(("female", "ann", "bob"), ("male", "bob", "ann"))
   with_server(() => {
-    (anns_code, _) = pair_up()
-    close("ann")
-    _ = send("bob", "standin\n")
-    replay = neglect_eggs("bob")
-    if has_next_begun { _ = send("bob", "again\n") }
-    returned = call_in("ann", anns_code)
+    (anns_code, bobs_code) = pair_up()
+    code = if leaver == "ann" { anns_code } else { bobs_code }
+    close(leaver)
+    _ = send(stayer, "standin\n")
+    replay = neglect_eggs(stayer)
+    if has_next_begun { _ = send(stayer, "again\n") }
+    returned = call_in(leaver, code)
     expect returned
       == if has_next_begun {
-        "You are the female.\nType replay to see your last season.\n{send("ann", "look\n")}"
+        "You are the {bird}.\nType replay to see your last season.\n{send(leaver, "look\n")}"
       } else {
-        "You are the female.\n{stood_in}{replay}"
+        "You are the {bird}.\n{stood_in}{replay}"
       }
 
-    expect not call_in("ann's phone", anns_code).contains(stood_in)
+    expect not call_in("phone", code).contains(stood_in)
   })
 }
 
