@@ -13,9 +13,12 @@ import ./state { Shared }
 import ./talk
 import ./telling
 
-// A view or a replay is made only by the functions that secrecy.stet covers, and those are called
-// only where a claim says which seat gets their words, or where they're the same for both seats.
+// A view, a log or a replay is made only by the functions that secrecy.stet covers, which are
+// called only where a claim says which seat gets their words, or where they're the same for both
+// seats.
 claim never uses season.Season.view except [telling.look, telling.play, telling.play_for_server]
+
+claim never uses season.Season.log except [telling.log]
 
 claim never uses replay.report except [
   telling.look,
@@ -25,6 +28,7 @@ claim never uses replay.report except [
 ]
 
 claim never uses telling.look except [state.State.show_season]
+claim never uses telling.log except [state.State.log]
 claim never uses telling.play except [state.State.play]
 claim never uses telling.play_for_server except [state.State.let_server_play]
 claim never uses season.Season.play_for_server except [telling.play_for_server]

@@ -252,6 +252,11 @@ pub fn State.play_again(edit self, edit tx: Tx, player: Int, level: Level, deal:
 pub fn State.look(edit self, edit tx: Tx, player: Int) { @show_season(edit tx, @seat_of(player)) }
 
 pub fn State.log(self, player: Int) -> Text {
+  // A player with a seat gets the log of their own bird, in their own nest's season.
+  claim if @players.get(player)?.seat is some(own) and @nests.get(own.nest) is some(nest) {
+    succeeds and result == telling.log(nest.season, own.bird)
+  }
+
   seat = @seat_of(player)
   telling.log(@nests.at(seat.nest).season, seat.bird)
 }

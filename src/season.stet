@@ -1,7 +1,7 @@
 // A season in play: its deal, its moves so far, and what each bird may know about it.
 import ./cards { Forecast, Hand, Warmth }
 import ./dealer { Deal }
-import ./game { Bird, Game, Move, game_after, moves_with, total_chill }
+import ./game { Bird, Game, Move, catch_of, game_after, moves_with, total_chill }
 import ./instinct
 
 // A move, and the hour when it began. Both birds see every step.
@@ -212,6 +212,11 @@ pub fn Season.view(self, bird: Bird) -> View {
 pub data LogEntry { step: Step, fish: Int? }
 
 pub fn Season.log(self, reader: Bird) -> List<LogEntry> {
+  claim result.size == @steps.size
+  claim every at, entry in result {
+    entry.step == @steps[at] and entry.fish == logged_catch(self, reader, @steps[at])
+  }
+
   @steps.map(step => LogEntry { step, fish: @known_catch(reader, step) })
 }
 
@@ -223,4 +228,15 @@ fn Season.known_catch(self, reader: Bird, step: Step) -> Int? {
 
   dealt = if step.bird is :female { @deal.setup.female } else { @deal.setup.male }
   (dealt.trip(hours) else panic("a trip that was played was dealt")).fish
+}
+
+// A trip has the catch on its dealt card, unless it's a mate's that's still out.
+pub spec fn logged_catch(season: Season, reader: Bird, step: Step) -> Int? {
+  is_out = season.game.turn() is not none and season.game.hour < step.hour + step.move.hours()
+  if step.move is not :fish(_) or (is_out and step.bird == reader.mate()) { return none }
+  catch_of(dealt_hand(season, step.bird), step.move)
+}
+
+pub spec fn dealt_hand(season: Season, bird: Bird) -> Hand {
+  if bird is :female { season.deal.setup.female } else { season.deal.setup.male }
 }

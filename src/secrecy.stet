@@ -4,7 +4,7 @@
 import ./dealer { Deal }
 import ./game { Bird, Move, Refusal, catch_of, moves_with }
 import ./instinct
-import ./season { Season, after_repeats }
+import ./season { Season, after_repeats, dealt_hand, logged_catch }
 import ./telling
 
 // Two seasons that look alike to a bird may differ in its mate's hunger, meal, trips and catch, in
@@ -57,6 +57,24 @@ pub proof fn replay_hides_seasons_under_way(a: Season, b: Season, other: Season?
 
   claim telling.last_replay(a, other) == telling.last_replay(b, other)
   claim telling.last_replay(a, b) is none
+}
+
+// Nor can `log`, if the bird was dealt the same hand in both, and its mate landed the same catches.
+pub proof fn log_hides_mates_hand(a: Season, b: Season, bird: Bird) {
+  require look_alike(a, b, bird) and not is_over(a)
+  require dealt_hand(a, bird) == dealt_hand(b, bird)
+  require every step in a.steps {
+    if step.bird != bird and step.hour + step.move.hours() <= a.game.hour {
+      catch_of(dealt_hand(a, step.bird), step.move) == catch_of(dealt_hand(b, step.bird), step.move)
+    }
+  }
+
+  claim if telling.log(a, bird) returns told_a and telling.log(b, bird) returns told_b {
+    told_a == told_b
+  }
+
+  prove every step in a.steps { logged_catch(a, bird, step) == logged_catch(b, bird, step) }
+  prove if a.log(bird) returns log_a and b.log(bird) returns log_b { log_a == log_b }
 }
 
 // Whatever move a bird tries, it's told the same in both seasons, and they still look alike, unless
