@@ -183,6 +183,7 @@ pub fn Game.play(edit self, bird: Bird, move: Move) {
 
   spec begun = self
   while @warmth > 0 and @hour < min(@female.clock, @male.clock) {
+    // Passing hours do nothing to a bird but end its move.
     invariant is_later(@female, begun.female, @hour) and is_later(@male, begun.male, @hour)
 
     // A sit lasts an hour, so the eggs are covered for all of this loop or for none of it.

@@ -231,7 +231,7 @@ fn Season.known_catch(self, reader: Bird, step: Step) -> Int? {
 }
 
 // A trip has the catch on its dealt card, unless it's a mate's that's still out.
-pub spec fn logged_catch(season: Season, reader: Bird, step: Step) -> Int? {
+spec fn logged_catch(season: Season, reader: Bird, step: Step) -> Int? {
   is_out = season.game.turn() is not none and season.game.hour < step.hour + step.move.hours()
   if step.move is not :fish(_) or (is_out and step.bird == reader.mate()) { return none }
   catch_of(dealt_hand(season, step.bird), step.move)

@@ -4,7 +4,7 @@
 import ./dealer { Deal }
 import ./game { Bird, Move, Refusal, catch_of, moves_with }
 import ./instinct
-import ./season { Season, after_repeats, dealt_hand, logged_catch }
+import ./season { Season, after_repeats, dealt_hand }
 import ./telling
 
 // Two seasons that look alike to a bird may differ in its mate's hunger, meal, trips and catch, in
@@ -73,7 +73,6 @@ pub proof fn log_hides_mates_hand(a: Season, b: Season, bird: Bird) {
     told_a == told_b
   }
 
-  prove every step in a.steps { logged_catch(a, bird, step) == logged_catch(b, bird, step) }
   prove if a.log(bird) returns log_a and b.log(bird) returns log_b { log_a == log_b }
 }
 
