@@ -397,8 +397,10 @@ test "log works on either bird's turn, on coming back, and until again" with sce
     (anns_code, _) = pair_up()
     _ = send("ann", "leave\n")
     _ = receive("bob")
+    boards = [send("ann", "look\n"), send("bob", "look\n")]
     expect send("ann", "log\n") == "Hour 0, you: leave\n"
     expect send("bob", "log\n") == "Hour 0, mate: leave\n"
+    expect boards == [send("ann", "look\n"), send("bob", "look\n")]
 
     close("ann")
     _ = send("bob", "abandon\n")

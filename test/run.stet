@@ -30,15 +30,26 @@ fn choose(offered: Str) -> Text {
   offered.split_text(", ").first_where(move => move != "leave") else "leave"
 }
 
+// Returns the log's lines without their hours and catches. The refusal of `end` marks where it
+// ends.
+fn read_logged_moves(client: net.Conn) -> List<Text> {
+  client.add("log\nend\n".bytes)
+  read_until(client, ["That isn't a command."])
+    .lines()
+    .filter_map(line => copy (try line.split_text(", ").get(1)))
+}
+
 fn play_season(port: net.Port) {
   birds = [net.connect("127.0.0.1", port), net.connect("127.0.0.1", port)]
   birds[0].add("new hard\n".bytes)
   opened = read_prompt(birds[0])
   birds[1].add("{rest_of_line(opened, "connect and type: ") else panic("no invitation")}\n".bytes)
-  var screens = [opened, read_prompt(birds[1])]
+  var screens = [opened, read_prompt(birds[1])], made = List<(Int, Text)>()
   while screens.find_where(screen => screen.contains("Your move: ")) is some(mover) {
     offered = rest_of_line(screens[mover], "Your move: ") else panic("no moves")
-    birds[mover].add("{choose(offered)}\n".bytes)
+    move = choose(offered)
+    birds[mover].add("{move}\n".bytes)
+    made.push((mover, move))
     screens = [read_prompt(birds[0]), read_prompt(birds[1])]
   }
 
@@ -46,6 +57,11 @@ fn play_season(port: net.Port) {
     last_row = rest_of_line(screen, "\n36 ") else panic("the replay has no last hour")
     checked = last_row.cut_last('|').1 else panic("the replay has no columns")
     if not checked.contains("HATCHED") { panic("the server's schedule doesn't win") }
+  }
+
+  for reader, bird in birds {
+    typed = made.map(((mover, move)) => "{if mover == reader { "you" } else { "mate" }}: {move}")
+    if read_logged_moves(bird) != typed { panic("the log doesn't have the moves that were typed") }
   }
 }
 
