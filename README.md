@@ -67,9 +67,11 @@ Proved of the game's rules, for every season and move:
 - A move is allowed just when the rules say, and changes hunger and cards as in the table above. A catch lands as its trip ends, only feeding takes a fish away, and two birds never sit at once.
 - A refused move changes nothing, and the bird whose turn it is can always move.
 - Each move that's made is added to the record, and the record, played from the deal, gives the game in play. In the replay, your side ends where you did, and the server's ends in hatched eggs. What the replay prints, including its verdict, is only tested.
+- The log is made from every move in the record, once each and in order, with each trip's catch from its dealt card. The only catch that's left out is a mate's that's still on its way in a season under way. The lines that `log` prints, and that a card's catch is the one that landed, are only tested.
 
 Proved of what you're told, in either seat (src/secrecy.stet):
 - Until the season is over, the words that you get for a look, a refused move, your own move or your mate's, whether a person or the server made it, don't depend on your mate's hunger, meal or cards, a catch that's still on its way, or the server's schedule. They depend on the moves that your mate made, but not on how many hours a `sit` asked for.
+- Until the season is over, the words of `log` don't depend on your mate's hunger, meal or unplayed cards, a catch that's still on its way, or the server's schedule.
 - A move's news, and a board or replay, are addressed to the bird that they were made for. There's no replay until the season is over.
 - `replay` gives the same words whatever is in the season under way, and never shows a season that isn't over. When the nest's season is over, it gives just what `look` does.
 
@@ -90,6 +92,7 @@ Only tested:
 - On dealt seasons at every level, a separate model of the rules agrees about each move that could be tried and the moves that you're offered. It wins by the server's schedule, and both sides of the printed replay match it cell by cell.
 - Your mate hears exactly what rule 5 in NOTES.md lists: your moves, your comings and goings, and a new season. Four connections send every kind of command, and all that the others receive is compared.
 - The wording of the board, the news and the refusals, and the hands that the replay shows.
+- After each move of a dealt season, both birds' logs match the model line by line. Asking for the log leaves both boards as they were, and your mate hears nothing of it.
 - The dealer's numbers, that a season can't be won without fishing, and the levels' order of difficulty.
 - You're told when your mate's seat is empty, however the two of you come and go.
 - A code leads to its seat until the nest has been empty for 15 minutes or is crowded out, and then opens nothing. A nest never closes while somebody is at it.
@@ -97,4 +100,4 @@ Only tested:
 - The server hatches at least 70% of easy seasons, 45% of normal and 25% of hard. Its moves are told in a person's words, and its sits in a row as one message.
 - The notices and refusals of `practice` and `standin`, and a mate who comes back just as you ask for a stand-in.
 - Pairing, coming back, players who act at once, and the server's limits.
-- On the built server: 10,001 empty nests, then 250 players practicing at once with each move answered within a second, and then 250 pairs playing the longest season at once.
+- On the built server: 10,001 empty nests, then 250 players practicing at once with each move answered within a second, and then 250 pairs playing the longest season at once, whose logs have just the moves that they typed.
