@@ -62,31 +62,36 @@ The server moves as soon as it's its turn, and the replay lists the hours that i
 ## What's proved, checked and tested
 
 Proved of the game's rules, for every season and move:
-- Only the bird that's earliest on the clock can move, and a tie goes to the female. That holds of every move in the season's record. You can move only the bird whose seat you have.
-- The eggs have lost exactly the chill of the hours so far that have no sit in the record, down to 0. The clock stops in the hour that they go cold.
+- Only the bird that's earliest on the clock can move, and a tie goes to the female. You can move only the bird whose seat you have.
+- The eggs lose exactly the weather's chill in each hour when neither bird sits, down to 0, and nothing in other hours. The clock stops in the hour that they go cold.
 - A move is allowed just when the rules say, and changes hunger and cards as in the table above. A catch lands as its trip ends, only feeding takes a fish away, and two birds never sit at once.
 - A refused move changes nothing, and the bird whose turn it is can always move.
-- Each move that's made is added to the record, and the record, played from the deal, gives the game in play. In the replay, your side ends where you did, and the server's ends in hatched eggs. What the replay prints, including its verdict, is only tested.
-- The log is made from every move in the record, once each and in order, with each trip's catch from its dealt card. The only catch that's left out is a mate's that's still on its way in a season under way. The lines that `log` prints, and that a card's catch is the one that landed, are only tested.
+- Every move is recorded, and playing the recorded moves from the deal gives the game that you're in. In the replay, your side ends where you did, and the winning schedule ends in hatched eggs.
+- The log is made from every recorded move, once each and in order. Each trip has the catch on its card, except a mate's trip that's still out in a season under way. That this is the catch that landed is only tested.
 
-Proved of what you're told, in either seat (src/secrecy.stet):
-- Until the season is over, the words that you get for a look, a refused move, your own move or your mate's, whether a person or the server made it, don't depend on your mate's hunger, meal or cards, a catch that's still on its way, or the server's schedule. They depend on the moves that your mate made, but not on how many hours a `sit` asked for.
-- Until the season is over, the words of `log` don't depend on your mate's hunger, meal or unplayed cards, a catch that's still on its way, or the server's schedule.
-- A move's news, and a board or replay, are addressed to the bird that they were made for. There's no replay until the season is over.
-- `replay` gives the same words whatever is in the season under way, and never shows a season that isn't over. When the nest's season is over, it gives just what `look` does.
+Proved of secrets, in either seat (src/secrecy.stet). Your mate's secrets are their hunger, their meal, their unplayed cards and a catch that hasn't landed.
+- Until the season is over, your board, your log, a refusal and the news of a move don't depend on your mate's secrets or the winning schedule. That holds whether a person or the server is playing your mate.
+- You learn how many hours your mate sat, but not how many their `sit` asked for.
+- Each board and each move's news is addressed to the bird that it was made for.
+- `replay` tells you nothing about a season that's under way. When the season is over, it gives just what `look` does.
 
 Proved of the server's play:
-- Its choice of move doesn't depend on your hunger, meal or cards, a catch that's still on its way, or the winning schedule. Each move that it makes is the one that it chose, and the rules allow it.
-- It never moves a bird whose seat is taken, and no command, arrival or departure leaves the turn with a bird that it plays. When it starts and stops playing a bird is only tested.
-- Its moves are recorded as the server's, and a person's aren't. Joining them into runs adds no hour and loses none. The replay's lines, their order, and cutting a run short when the eggs go cold are only tested.
+- Its way of choosing a move doesn't depend on your secrets or the winning schedule, and the rules allow each move that it chooses.
+- The moves that it chooses are recorded as the server's, and a person's aren't. Joining them into runs for the replay adds no hour and loses none.
+- It never moves a bird whose seat is taken, and never leaves you waiting on a bird that it plays.
 
-Proved of coming and going: joining a nest, giving up a seat, being cut off and closing an empty nest change neither the season nor the previous season of any nest that stays open. Which nests stay open is only tested.
+That the server always moves by that way of choosing, and when it starts and stops playing a bird, are only tested.
 
-All of these proofs stop at the seat. Reading your command, finding your seat and season, delivering your mail and the server's other messages are only tested. Nothing checks what a mate could work out from timing, or from knowing the deck.
+Proved of coming and going: joining a nest, being cut off, quitting and the closing of an empty nest change no season at any nest that stays open, not even one that's kept for `replay`. Which nests stay open, and that `new` and `practice` leave other nests' seasons alone, are only tested.
 
-The proofs are about calls that return, so they don't rule out a panic. They take each weather's chill and each move's length from the code, and the model below has its own copy of those.
+What none of these proofs cover:
+- That what's printed is right. The words and numbers of the board, the news, the log and the replay, including its verdict and the server's hours, are only tested.
+- The way between your connection and your seat. Reading your command, finding your seat and season, and sending you the answer are only tested, as are the server's other messages.
+- A crash. The proofs are about commands that finish.
+- Each weather's chill and each move's length, which the proofs take from the code. The model below has its own copy of those.
+- What a mate could work out from timing, or from knowing the deck. Nothing checks that.
 
-Checked on every deal: the server plays its schedule through the players' own rules, and deals the season only if the eggs hatch. It's proved that no deal skips that check. That the search finds a schedule at all is only tested.
+Checked on every deal: the server plays its winning schedule through the players' own rules, and deals the season only if the eggs hatch. It's proved that no deal skips that check. That the search finds a schedule at all is only tested.
 
 Only tested:
 - On dealt seasons at every level, a separate model of the rules agrees about each move that could be tried and the moves that you're offered. It wins by the server's schedule, and both sides of the printed replay match it cell by cell.
