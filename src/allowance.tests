@@ -2,6 +2,7 @@
 // one address.
 import tasks
 import server/scenarios { close, wait, write_bytes }
+import ./game { Bird }
 import ./main { call_in, invitation, no_seat, own_code, pair_up, receive, send, with_server }
 
 const too_many = "Too many deals and joins from your address. Try again in a minute.\n"
@@ -46,5 +47,84 @@ test "taking a seat by its own code spends none of the allowance" with scenarios
     expect heard.count("You are the female.") == 700
     expect send("ann", "new\n").contains("You are the female.")
     expect Clock.monotonic() - began < 1m
+  })
+}
+
+type Times = Int where 1 <= it <= 610
+
+// What a neighbor can send that counts. None of it disturbs the pair's nest.
+type Attempt =
+  | new
+  | practice
+  | again
+  | unused_invitation
+  | used_invitation
+  | closed_nests_code
+  | near_miss
+
+type Event = attempt(Attempt) | guesses(Times) | come_back(Bird) | hang_up(Bird) | wait_a_minute
+
+// Returns how many of `times` lines the allowance has room for, and takes that from it.
+fn spend(edit left: Int, times: Int) -> Int {
+  allowed = min(left, times)
+  left -= allowed
+  allowed
+}
+
+test "whatever an address has sent, own codes work for free, and all else gets 600 a minute" (
+  events: [Event; 14],
+) with scenarios {
+  set_time_limit(120s)
+  with_server(() => {
+    // One nest has just closed, and is swept away only in the next minute. The pair's has just
+    // emptied, so it outlasts the events.
+    closed = own_code(send("cy", "new easy\nquit\n"))
+    opened = send("female", "new easy\n")
+    codes = [own_code(opened), own_code(send("male", invitation(opened)))]
+    wait(15m)
+    for bird in Bird.all { close(bird.name) }
+
+    var left = 599, unused = invitation(send("di", "new easy\n")), seated = Set<Bird>()
+    for event in events {
+      match event {
+        :attempt(attempt) => {
+          line: Text = match attempt {
+            :new => "new easy\n"
+            :practice => "practice easy\n"
+            :again => "again\n"
+            :unused_invitation => unused
+            :used_invitation => invitation(opened)
+            :closed_nests_code => closed
+            :near_miss => "{codes[0].trim()}a\n"
+          }
+
+          reply = send("neighbor", line)
+          expect reply.ends_with(too_many) == (spend(edit left, 1) == 0)
+          if reply.contains("connect and type: ") { unused = invitation(reply) }
+        }
+        :guesses(times) => {
+          expect send("neighbor", wrong_code.repeat(times)).count(no_seat)
+            == spend(edit left, times)
+        }
+        :come_back(bird) => {
+          reply = send(bird.name, codes[Int(bird)])
+          expect if seated.add(bird) {
+            reply.contains("You are the {bird.name}.\n")
+          } else {
+            reply.ends_with("You're already at that nest.\n")
+          }
+        }
+        :hang_up(bird) => if seated.swap_remove(bird) { close(bird.name) }
+        :wait_a_minute => {
+          wait(1m)
+          left = 600
+        }
+      }
+    }
+
+    expect send("neighbor", wrong_code.repeat(601)).count(no_seat) == left
+    for at, bird in Bird.all {
+      expect call_in("phone-{at}", codes[at]).starts_with("You are the {bird.name}.\n")
+    }
   })
 }
