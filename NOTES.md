@@ -25,6 +25,7 @@
 14. The replay says exactly which moves were the server's.
 15. The log has every move of the season, once each, in the order that they were made.
 16. Asking for the log changes nothing, and my mate hears nothing of it.
+17. While my nest is kept, my own code brings me back, whatever commands my address has sent.
 
 ## Other rules
 - An easy season has 24 hours, 8 warmth, 2 fish in the nest and 4 trips in each hand. A normal one has 30, 7, 1 and 4, and a hard one 36, 5, 1 and 5.
@@ -51,4 +52,5 @@
 - In the replay, only a person's move of the same bird breaks a run of the server's moves.
 - An empty nest's 15 minutes start afresh each time that it empties, however its last player left. Its players' own codes and any unused invitation work meanwhile. A player who empties one nest by joining an empty one closes neither, even when 10,000 are being kept.
 - A connection ends after an hour without input (even on the mate's turn), a line of over 256 bytes, a minute of not reading what's waiting to be sent, or when 64 KB of output has backed up at the server.
-- One address may send `new`, `practice`, `again` and `join` 600 times a minute in all. `standin` and `log` aren't counted.
+- One address may send `new`, `practice`, `again` and `join` 600 times a minute in all. `standin` and `log` aren't counted. A `join` with an own code of a nest that's kept is neither counted nor refused by that limit, even from a player who is already at the nest.
+- An own code has 16 characters, in four groups of four, and an invitation has 12.

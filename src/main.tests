@@ -93,6 +93,17 @@ test "one player builds a nest, and another joins it by its code" with scenarios
   })
 }
 
+test "an own code has four groups of four, and an invitation has three" with scenarios {
+  with_server(() => {
+    opened = send("ann", "new easy\n")
+    groups = [invitation(opened), own_code(opened), own_code(send("bob", invitation(opened)))].map(
+      line => line.trim().trim_prefix("join ").split('-').map(group => group.size)
+    )
+    expect groups == [[4, 4, 4], [4, 4, 4, 4], [4, 4, 4, 4]]
+    expect own_code(send("cy", "practice easy\n")).size == own_code(opened).size
+  })
+}
+
 test "of players who take up an invitation at once, only one gets the seat" with scenarios {
   with_server(() => {
     join = invitation(send("ann", "new easy\n"))

@@ -113,11 +113,20 @@ fn State.add_nest(edit self, edit tx: Tx, builder: Int, bird: Bird, take nest: N
   seat
 }
 
+// Returns what a code is good for, while its nest is kept.
+fn State.pass_for(self, code: Str) -> Pass? {
+  pass = try @codes.get(code)
+  if @nests.at(pass.seat.nest).has_expired(Clock.monotonic()) { none } else { pass }
+}
+
+pub fn State.is_own_code(self, code: Str) -> Bool {
+  @pass_for(code) is some(pass) and not pass.is_invitation
+}
+
 pub fn State.join(edit self, edit tx: Tx, player: Int, code: Str) {
   claim keeps_seasons(old self, self)
 
-  Pass { seat, is_invitation } = copy (@codes.get(code) else fail Rejection.unknown_code)
-  if @nests.at(seat.nest).has_expired(Clock.monotonic()) { fail Rejection.unknown_code }
+  Pass { seat, is_invitation } = @pass_for(code) else fail Rejection.unknown_code
   if @players.at(player).seat?.nest == seat.nest { fail Rejection.own_nest }
 
   @take_seat(edit tx, player, seat)
@@ -353,18 +362,20 @@ fn State.give_return_code(edit self, edit tx: Tx, seat: Seat) {
 fn State.issue_code(edit self, pass: Pass) -> Text {
   claim keeps_seasons(old self, self)
 
-  var code = random_code()
-  while @codes.has(code) { code = random_code() }
+  // An own code is longer, since nothing limits how often an address can try to guess one.
+  groups = if pass.is_invitation { 3 } else { 4 }
+  var code = random_code(groups)
+  while @codes.has(code) { code = random_code(groups) }
   @codes.put(code, pass)
   @nests.at_to_edit(pass.seat.nest).codes[pass.seat.bird] = code
   code
 }
 
-// Returns a code such as "k3vq-8hna-x2pd", which has 59 random bits.
-fn random_code() -> Text {
+// Returns a code such as "k3vq-8hna-x2pd". Three groups have 59 random bits, and four have 79.
+fn random_code(groups: Int) -> Text {
   var code = ""
-  for at in 0..12 {
-    if at is 4 | 8 { code.push('-') }
+  for at in 0..4 * groups {
+    if at > 0 and at % 4 == 0 { code.push('-') }
     code.push(code_letters[random_id(code_letters.size)])
   }
 

@@ -57,8 +57,7 @@ pub fn handle_connection(edit connection: listener.Connection) {
 
     // People type these lines, so a slip doesn't cost them their connection.
     match command.parse(line) {
-      some(:new(_) | :practice(_, _) | :again(_) | :join(_))
-          if not rate.spend(seating_rate, address_key, 1) => {
+      some(parsed) if is_counted(parsed) and not rate.spend(seating_rate, address_key, 1) => {
         tell(player, "Too many deals and joins from your address. Try again in a minute.")
       }
       some(parsed) => run_command(player, parsed) catch state.Rejection(rejection) {
@@ -67,6 +66,15 @@ pub fn handle_connection(edit connection: listener.Connection) {
       none if line.trim().is_empty() => {}
       none => tell(player, "That isn't a command. Type help for the list.")
     }
+  }
+}
+
+// A player's own code is free, or anyone who shares their address could keep them out.
+fn is_counted(parsed: Command) -> Bool {
+  match parsed {
+    :new(_) | :practice(_, _) | :again(_) => true
+    :join(code) => not shared_state.read(Shared, state => state.is_own_code(code))
+    :standin | :play(_, _) | :look | :log | :replay | :rules | :help | :quit => false
   }
 }
 
