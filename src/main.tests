@@ -324,7 +324,7 @@ test "a pair who come back at once, as their nest is due to close, keep any seat
 }
 
 // Returns a replay as it reads once a newer season is under way.
-fn after_again(replay: Str) -> Text {
+pub fn after_again(replay: Str) -> Text {
   replay.replace("Type again for another season.", "Type look to see the season under way.")
 }
 
