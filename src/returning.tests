@@ -17,14 +17,20 @@ type Event =
   | all_go(Exit, Minutes)
   | wait(Minutes)
   | move
+  | standin
   | finish
   | again
 
 data LoggedCode { line: Text, place: Place, is_invitation: Bool, is_spent: Bool = false }
 
-// `shown` has what `look` has given each bird since the last move or deal. `replay` is the latest
-// that it has given either, without its last line.
-data LoggedNest { minutes_empty: Int = 0, shown: Map<Bird, Text> = Map(), replay: Text? = none }
+// Replays are as `look` gave them, without their last line.
+data LoggedNest {
+  minutes_empty: Int = 0,
+  shown: Map<Bird, Text> = Map(),        // what `look` has given since the last move or deal
+  movers: Set<Bird> = Set(),             // whose players have typed a move in the latest season
+  replay: Text? = none,                  // of the last season that finished
+  own_replays: Map<Bird, Text> = Map(),  // of the last that finished with a move of that player's
+}
 
 // A Place's nest is an index in `nests`.
 data Logbook {
@@ -71,7 +77,8 @@ fn Logbook.use_code(edit self, visitor: Visitor, at: Int) {
 
   expect reply.cut('\n').0 == "You are the {code.place.bird.name}."
   shown = ask(visitor, "look\n")
-  if @nests[code.place.nest].replay is not none and not shown.ends_with(again_line) {
+  own_replay = @nests[code.place.nest].own_replays.get(code.place.bird)
+  if own_replay is some(replay) and shown != "{replay}{again_line}" {
     expect reply.ends_with("\nType replay to see your last season.\n{shown}")
   } else {
     expect reply.ends_with(shown) and not reply.contains("Type replay")
@@ -104,12 +111,16 @@ fn Logbook.wait(edit self, minutes: Minutes) {
   }
 }
 
-// Returns whether the line made a move or began a season.
+// Returns whether the line made a move, or began a season or a stand-in.
 fn Logbook.play(edit self, visitor: Visitor, line: Str) -> Bool {
   place = copy (@places.get(visitor) else return false)
   reply = ask(visitor, line)
-  has_played = reply.starts_with("You will ") or reply.starts_with("A new ")
-  if has_played { @nests[place.nest].shown.clear() }
+  edit nest = @nests[place.nest]
+  if reply.starts_with("You will ") { nest.movers.add(place.bird) }
+  if reply.starts_with("A new ") { nest.movers.clear() }
+  has_played =
+    ["You will ", "A new ", "The server is playing "].any(start => reply.starts_with(start))
+  if has_played { nest.shown.clear() }
   has_played
 }
 
@@ -138,6 +149,7 @@ fn Logbook.act(edit self, visitor: Visitor, event: Event) {
     }
     :wait(minutes) => @wait(minutes)
     :move => _ = @play(visitor, "leave\n")
+    :standin => _ = @play(visitor, "standin\n")
     :finish => @finish(visitor)
     :again => _ = @play(visitor, "again\n")
   }
@@ -158,13 +170,23 @@ fn Logbook.look(edit self, visitor: Visitor) {
   if nest.shown.get(place.bird) is some(earlier) { expect shown == earlier }
   nest.shown[place.bird] = shown
 
-  if shown.strip_suffix(again_line) is some(replay) {
+  latest = shown.strip_suffix(again_line)
+  if latest is some(replay) {
     nest.replay = replay
-    expect replayed == shown
-  } else if nest.replay is some(replay) {
-    expect replayed == "{replay}Type look to see the season under way.\n"
-  } else {
+    for bird in nest.movers { nest.own_replays[bird] = replay }
+  }
+
+  due = (nest.own_replays.get(place.bird) else nest.replay) else {
     expect replayed == "No season has finished at this nest yet.\n"
+    return
+  }
+
+  if latest == due {
+    expect replayed == shown
+  } else if latest is none {
+    expect replayed == "{due}Type look to see the season under way.\n"
+  } else {
+    expect replayed == "{due}Type look to see the latest season.\n"
   }
 }
 
@@ -183,5 +205,46 @@ test "a code leads to its seat and last replay, until the nest has stood empty f
     }
 
     for (visitor, event) in events { logbook.act(visitor, event) }
+  })
+}
+
+// The test above seldom stays at one nest for long. In the next, a pair do, and either may play on
+// without the other.
+type Seasons = Int where 1 <= it <= 3
+type Turn = hang_up | move | standin | finish | finish_alone(Seasons) | again
+
+// Cuts off the mate, and lets the eggs go cold beside a stand-in, in this season or else the next.
+fn Logbook.finish_alone(edit self, visitor: Visitor) {
+  place = @places.get(visitor) else return
+  other = Place { ..place, bird: place.bird.mate() }
+  if Visitor.all.first_where(each => @places.get(each) == other) is some(mate) {
+    @go(mate, :hang_up)
+  }
+
+  for line in ["again\n", "standin\n"] { _ = @play(visitor, line) }
+  while @play(visitor, "leave\n") {}
+  @look(visitor)
+}
+
+test "replay shows each player the last finished season that they moved in, whatever follows it" (
+  turns: [(Bird, Turn); 12],
+) with scenarios {
+  set_time_limit(120s)
+  with_server(() => {
+    var logbook = Logbook {}
+    logbook.act(:ann, :build)
+    logbook.act(:bob, :use_any_code(1))
+    for (bird, turn) in turns {
+      visitor: Visitor = if bird is :female { :ann } else { :bob }
+      logbook.act(visitor, :use_own_code)
+      match turn {
+        :hang_up => logbook.act(visitor, :go(:hang_up))
+        :move => logbook.act(visitor, :move)
+        :standin => logbook.act(visitor, :standin)
+        :finish => logbook.act(visitor, :finish)
+        :finish_alone(seasons) => for _ in 0..seasons { logbook.finish_alone(visitor) }
+        :again => logbook.act(visitor, :again)
+      }
+    }
   })
 }
