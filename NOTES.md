@@ -26,6 +26,7 @@
 15. The log has every move of the season, once each, in the order that they were made.
 16. Asking for the log changes nothing, and my mate hears nothing of it.
 17. While my nest is kept, my own code brings me back, whatever commands my address has sent.
+18. While my nest is kept, I can see the replay of the last finished season that I moved in.
 
 ## Other rules
 - An easy season has 24 hours, 8 warmth, 2 fish in the nest and 4 trips in each hand. A normal one has 30, 7, 1 and 4, and a hard one 36, 5, 1 and 5.
@@ -44,7 +45,8 @@
 - The builder is trusted. She can take up her own invitation, see the other hand, and pass on the male's own code in its place. She can then take that seat whenever she likes.
 - Signaling isn't prevented, whether by comings and goings, by timing or by how a run of sits is split up.
 - After a season, `look` shows the replay again, and either player's `again` starts the next for both, at the same level unless it names one. It doesn't wait for the other player.
-- `replay` works on either bird's turn, and gives the words that `look` gave. While a newer season is under way, its last line is "Type look to see the season under way.", and whoever joins the nest is told "Type replay to see your last season." just before the board.
+- `replay` works on either bird's turn, and gives the words that `look` gave. If there's a newer season, its last line is "Type look to see the season under way.", or "Type look to see the latest season." once that's over.
+- Whoever joins a nest is told "Type replay to see your last season.", just before what `look` shows, if `replay` would show a season that they moved in and `look` wouldn't show that one. Having moved in the season under way makes no difference. A move belongs to the seat, whichever connection typed it.
 - Once a season is over, `log` gives both players every trip's catch, even if the eggs went cold before it landed. It doesn't say which moves were the server's.
 - Each player has a private code that takes their seat back, even from a connection that's still open. If nobody has joined her yet, a builder who comes back is shown the invitation again. `new`, `practice`, or joining another nest, gives up the seat that you had.
 - The server's sits come as one message only while they're in a row. Each of its other moves is a message of its own, as a person's would be.

@@ -35,7 +35,7 @@ Whoever is earliest on the clock moves next, and on a tie it's the female.
 | `feed` | f | 1 | -3 or -4, as dealt | Eats one fish from the nest. |
 | `leave` | - | 1 | no change | Abandons the nest for the shore. |
 
-Your hunger can't pass 10. In each hour when neither bird sits, the eggs lose the warmth on that hour's weather card. You win if they have any left at the end. Win or lose, you then see both hands, and a winning schedule beside your own. `again` deals another season, and `replay` shows the last one that finished at your nest.
+Your hunger can't pass 10. In each hour when neither bird sits, the eggs lose the warmth on that hour's weather card. You win if they have any left at the end. Win or lose, you then see both hands, and a winning schedule beside your own. `again` deals another season, and `replay` shows the last finished one at your nest in which you made a move yourself, however many have followed it. A stand-in's moves aren't yours. If you've moved in none, it shows the last that finished there.
 
 To catch up, `log` lists the season's moves, oldest first, with the hour that each began:
 
@@ -73,7 +73,7 @@ Proved of secrets, in either seat (src/secrecy.stet). Your mate's secrets are th
 - Until the season is over, your board, your log, a refusal and the news of a move don't depend on your mate's secrets or the winning schedule. That holds whether a person or the server is playing your mate.
 - You learn how many hours your mate sat, but not how many their `sit` asked for.
 - Each board and each move's news is addressed to the bird that it was made for.
-- `replay` tells you nothing about a season that's under way. When the season is over, it gives just what `look` does.
+- `replay` tells you nothing about a season that's under way. When the latest season is over and you moved in it, it gives just what `look` does.
 
 Proved of the server's play:
 - Its way of choosing a move doesn't depend on your secrets or the winning schedule, and the rules allow each move that it chooses.
@@ -102,7 +102,7 @@ Only tested:
 - You're told when your mate's seat is empty, however the two of you come and go.
 - A code leads to its seat until the nest has been empty for 15 minutes or is crowded out, and then opens nothing. A nest never closes while somebody is at it.
 - Your own code works while your nest is kept, and spends none of your address's 600 deals and joins a minute. Every other `join` counts.
-- After `again`, `replay` shows the season that finished last, and a player who joins is pointed to it.
+- Which season `replay` shows each player, however they come, go and use stand-ins, and when a player who joins is pointed to it.
 - The server hatches at least 70% of easy seasons, 45% of normal and 25% of hard. Its moves are told in a person's words, and its sits in a row as one message.
 - The notices and refusals of `practice` and `standin`, and a mate who comes back just as you ask for a stand-in.
 - Pairing, coming back, players who act at once, and the server's limits.

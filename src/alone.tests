@@ -191,7 +191,7 @@ test "a mate who missed the end is told of the stand-in, until another season be
     returned = call_in(leaver, code)
     expect returned
       == if has_next_begun {
-        "You are the {bird}.\nType replay to see your last season.\n{send(leaver, "look\n")}"
+        "You are the {bird}.\n{send(leaver, "look\n")}"
       } else {
         "You are the {bird}.\n{stood_in}{replay}"
       }

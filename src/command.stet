@@ -32,7 +32,8 @@ pub const help = """
     again [LEVEL]  deal the same pair another season
     look           show the season
     log            list the season's moves so far (a mate's catch once it lands)
-    replay         show the last season that finished at your nest
+    replay         show the last finished season that you moved in at your nest,
+                   or else the last that finished there
     rules          explain the game
     help           show this list
     quit           hang up

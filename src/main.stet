@@ -14,8 +14,7 @@ import ./talk
 import ./telling
 
 // A view, a log or a replay is made only by the functions that secrecy.stet covers, which are
-// called only where a claim says which seat gets their words, or where they're the same for both
-// seats.
+// called only where a claim says which seat gets their words, or where both seats may see them.
 claim never uses season.Season.view except [telling.look, telling.play, telling.play_for_server]
 
 claim never uses season.Season.log except [telling.log]

@@ -27,7 +27,8 @@ test "a player is greeted, may slip, and can quit" with scenarios {
     expect send("ann", "\r\nhlep\r\n") == "That isn't a command. Type help for the list.\n"
     expect send("ann", "help\n").starts_with("Commands:\n")
     expect send("ann", "help\n").contains("A nest is kept for 15 minutes")
-    expect send("ann", "help\n").contains("\n  replay ")
+    expect send("ann", "help\n")
+      .contains("\n  replay         show the last finished season that you moved in")
     expect send("ann", "help\n").contains("\n  log ")
 
     reply = write_bytes("ann", "quit\nhelp\n", 1s)

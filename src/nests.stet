@@ -22,7 +22,7 @@ data ServerSeat { bird: Bird, is_practice: Bool, has_moved: Bool = false }
 type Nest {
   level: Level,
   season: Season,
-  previous: Season? = none,  // the finished season that `season` replaced
+  previous: Map<Bird, Frozen<Season>> = Map(),  // each bird's replay from before `season`
   codes: Map<Bird, Text> = Map(),
   players: Map<Bird, Int> = Map(),
   server: ServerSeat? = none,
@@ -31,6 +31,15 @@ type Nest {
   claim if @server is some(seat) { not @players.has(seat.bird) }
 
 fn Nest.is_practice(self) -> Bool { @server is some(server) and server.is_practice }
+
+fn Nest.previous_for(self, bird: Bird) -> Season? { @previous.get(bird)?.value }
+
+// Whether the last finished season that a bird's player moved in is one that `look` doesn't show.
+fn Nest.has_own_earlier_replay(self, bird: Bird) -> Bool {
+  @previous_for(bird) is some(kept)
+    and kept.was_played_by(bird)
+    and not @season.supersedes(kept, bird)
+}
 
 // Such a nest is closed to players at once, though it's only swept away later.
 fn Nest.has_expired(self, now: MonotonicTime) -> Bool {
@@ -139,7 +148,7 @@ pub fn State.join(edit self, edit tx: Tx, player: Int, code: Str) {
   nest = @nests.at(seat.nest)
   is_under_way = nest.season.game.outcome() is none
   is_server_playing = nest.is_practice() or (nest.server is not none and is_under_way)
-  has_earlier_replay = nest.previous is not none and is_under_way
+  has_earlier_replay = nest.has_own_earlier_replay(seat.bird)
   if is_server_playing { @tell_seat(edit tx, seat, server_notice) }
   if has_earlier_replay {
     @tell_seat(edit tx, seat, "Type replay to see your last season.")
@@ -247,7 +256,11 @@ pub fn State.play_again(edit self, edit tx: Tx, player: Int, level: Level, deal:
   seat = @seat_of(player)
   edit nest = @nests.at_to_edit(seat.nest)
   nest.level = level
-  nest.previous = replace(edit nest.season, Season(deal))
+  finished = Frozen.of(replace(edit nest.season, Season(deal)))
+  for bird in Bird.all {
+    if finished.supersedes(nest.previous_for(bird), bird) { nest.previous[bird] = finished }
+  }
+
   if not nest.is_practice() { nest.server = none }
   for listener in [seat, seat.mate()] {
     @tell_seat(edit tx, listener, "A new {level.name} season begins.")
@@ -271,8 +284,10 @@ pub fn State.log(self, player: Int) -> Text {
 }
 
 pub fn State.last_replay(self, player: Int) -> Text {
-  nest = @nests.at(@seat_of(player).nest)
-  telling.last_replay(nest.season, nest.previous) else fail Rejection.no_replay
+  seat = @seat_of(player)
+  nest = @nests.at(seat.nest)
+  telling.last_replay(nest.season, nest.previous_for(seat.bird), seat.bird)
+    else fail Rejection.no_replay
 }
 
 fn State.seat_of(self, player: Int) -> Seat { @players.at(player).seat else fail Rejection.no_nest }

@@ -52,11 +52,11 @@ pub proof fn mates_hand_is_hidden(a: Season, b: Season, bird: Bird, move: Move) 
 }
 
 // `replay` can't tell any two seasons under way apart, and never shows one.
-pub proof fn replay_hides_seasons_under_way(a: Season, b: Season, other: Season?) {
+pub proof fn replay_hides_seasons_under_way(a: Season, b: Season, other: Season?, bird: Bird) {
   require not is_over(a) and not is_over(b)
 
-  claim telling.last_replay(a, other) == telling.last_replay(b, other)
-  claim telling.last_replay(a, b) is none
+  claim telling.last_replay(a, other, bird) == telling.last_replay(b, other, bird)
+  claim telling.last_replay(a, b, bird) is none
 }
 
 // Nor can `log`, if the bird was dealt the same hand in both, and its mate landed the same catches.

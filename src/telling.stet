@@ -16,15 +16,23 @@ pub fn look(season: Season, bird: Bird) -> Text {
   replay.report(season) else screen.board(season.view(bird))
 }
 
-// Returns the replay of `season` if it's over, or else of the one before it.
-pub fn last_replay(season: Season, previous: Season?) -> Text? {
-  claim if season.game.outcome() is not none {
-    every bird: Bird { result == look(season, bird) }
+// Returns a bird's replay, which is of the latest season or of the earlier one that's kept for it.
+pub fn last_replay(season: Season, previous: Season?, bird: Bird) -> Text? {
+  claim if season.game.outcome() is not none
+      and (season.was_played_by(bird) or previous?.was_played_by(bird) != true) {
+    result == look(season, bird)
   }
 
   claim if previous?.game.outcome() is not none { result is not none }
 
-  replay.report(season) else replay.report(try previous, "Type look to see the season under way.")
+  if season.supersedes(previous, bird) { return replay.report(season) }
+  prompt = if season.game.outcome() is none {
+    "Type look to see the season under way."
+  } else {
+    "Type look to see the latest season."
+  }
+
+  replay.report(try previous, prompt)
 }
 
 // Lists the season's moves so far, with the catches that the bird may know.
