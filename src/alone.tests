@@ -74,6 +74,15 @@ test "a male in practice gets his board before the server opens each season" wit
   })
 }
 
+test "again shows a player in practice their code" with scenarios {
+  with_server(() => {
+    opened = send("ann", "practice easy\n")
+    _ = neglect_eggs("ann")
+    expect send("ann", "again\n")
+      == "A new easy season begins.\n{code_line(opened)}{send("ann", "look\n")}"
+  })
+}
+
 test "a practice nest is kept and closed as any other" with scenarios {
   with_server(() => {
     code = own_code(send("ann", "practice\n"))

@@ -179,6 +179,22 @@ test "again keeps the level unless it names one, and never interrupts a season" 
   })
 }
 
+test "again shows each player the code that they were first given" with scenarios {
+  with_server(() => {
+    (anns_code, bobs_code) = pair_up()
+    begins = "A new easy season begins.\nIf you're cut off, come back with your own code: "
+    _ = neglect_eggs()
+    expect send("bob", "again\n") == "{begins}{bobs_code}{send("bob", "look\n")}"
+    expect receive("ann") == "{begins}{anns_code}{send("ann", "look\n")}"
+
+    _ = neglect_eggs()
+    close("bob")
+    _ = receive("ann")
+    expect send("ann", "again\n") == "{begins}{anns_code}{gone}{send("ann", "look\n")}"
+    expect call_in("bob", bobs_code) == "You are the male.\n{send("bob", "look\n")}"
+  })
+}
+
 test "if both ask for another season at once, they get one" with scenarios {
   with_server(() => {
     _ = pair_up()
