@@ -8,6 +8,7 @@ import ./screen
 
 pub const gone = "Your mate has gone. Their seat is kept.\n"
 pub const no_seat = "No seat has that code.\n"
+const code_label = "If you're cut off, come back with your own code: "
 const no_moves = "No moves yet.\n"
 
 pub fn with_server(scenario: fn()) {
@@ -182,7 +183,7 @@ test "again keeps the level unless it names one, and never interrupts a season" 
 test "again shows each player the code that they were first given" with scenarios {
   with_server(() => {
     (anns_code, bobs_code) = pair_up()
-    begins = "A new easy season begins.\nIf you're cut off, come back with your own code: "
+    begins = "A new easy season begins.\n{code_label}"
     _ = neglect_eggs()
     expect send("bob", "again\n") == "{begins}{bobs_code}{send("bob", "look\n")}"
     expect receive("ann") == "{begins}{anns_code}{send("ann", "look\n")}"
@@ -552,7 +553,9 @@ fn Guestbook.type_line(edit self, actor: Visitor, line: Str) -> Text {
     }
 
     if reply.starts_with("A new ") {
-      due[mate] = "{reply.cut('\n').0}\n{send(mate.name, "look\n")}"
+      (code, _) =
+        @codes.last_where(((_, place)) => @places.get(mate) == place) else panic("no code")
+      due[mate] = "{reply.cut('\n').0}\n{code_label}{code}{send(mate.name, "look\n")}"
     }
   }
 
@@ -573,7 +576,7 @@ fn Guestbook.take_place(
     @codes.push((invitation(reply), Place { ..place, bird: :male }))
   }
 
-  if reply.contains("own code: ") { @codes.push((own_code(reply), place)) }
+  if reply.contains(code_label) { @codes.push((own_code(reply), place)) }
   if @holder(place) is some(displaced) {
     due[displaced] = "Another connection has taken your seat, using your code.\n"
     @places.swap_remove(displaced)

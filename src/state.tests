@@ -541,3 +541,40 @@ test "the server moves just when it should, and is credited with just those move
     }
   }
 }
+
+const code_label = "If you're cut off, come back with your own code: join "
+
+test "each season that begins shows a player their own code, which nobody else is ever shown" (
+  acts: [(u8, Act, Bool); 40],
+) {
+  set_time_limit(120s)
+  var state = State {}, ledgers = Map<NestId, Ledger>(), given = Map<Seat, Text>()
+  var players = [state.connect(), state.connect(), state.connect()]
+  for (who, act, is_played_out) in acts {
+    var renewed: NestId? = none
+    {
+      state.act(edit ledgers, edit players[who % 3], act)
+      if act is :again { renewed = state.seat_of(players[who % 3]).nest }
+    } catch _ {}
+
+    for _ in 0..if is_played_out { 5 } else { 0 } {
+      for edit player in players {
+        state.act(edit ledgers, edit player, :move(:leave)) catch _ {}
+      }
+    }
+
+    for player in players {
+      mail = state.take_outbox(player).text
+      seat = state.players.at(player).seat
+      for owner, code in given { expect owner == seat or not mail.contains(code) }
+
+      own = seat else continue
+      shown = mail.lines().filter_map(line => line.strip_prefix(code_label))
+      expect shown.size == if renewed == own.nest or not given.has(own) { 1 } else { 0 }
+      for code in shown {
+        expect given.get_or_insert(own, code) == code and state.is_own_code(code)
+        expect state.codes.at(code).seat == own
+      }
+    }
+  }
+}
