@@ -12,7 +12,7 @@
    - Each move that I make and what comes of it, followed by their own board, a line saying to wait, or the replay. The hours of one `sit 4` come as one message.
    - "Your mate is here." for each `join` that takes my seat, even if I'm still in it on another connection.
    - "Your mate has gone. Their seat is kept." when I give up my seat, by `new` or `practice`, by joining another nest or because my connection ends. It never says which. They hear it again if they come back, or start a season by `again`, while I'm away.
-   - The level and their own board, when my `again` starts a season after ours is over.
+   - The level, their own code and their own board, when my `again` starts a season after ours is over.
    - "The server stood in for you." as they take their seat, if the server has moved their bird since my `standin`. That goes on after the season has ended, until `again` replaces it.
 6. A move that's refused costs me nothing, and on my turn I always have a move.
 7. The replay shows what we really did.
@@ -27,6 +27,7 @@
 16. Asking for the log changes nothing, and my mate hears nothing of it.
 17. While my nest is kept, my own code brings me back, whatever commands my address has sent.
 18. While my nest is kept, I can see the replay of the last finished season that I moved in.
+19. The server never shows my own code to my mate's seat.
 
 ## Other rules
 - An easy season has 24 hours, 8 warmth, 2 fish in the nest and 4 trips in each hand. A normal one has 30, 7, 1 and 4, and a hard one 36, 5, 1 and 5.
@@ -55,4 +56,5 @@
 - An empty nest's 15 minutes start afresh each time that it empties, however its last player left. Its players' own codes and any unused invitation work meanwhile. A player who empties one nest by joining an empty one closes neither, even when 10,000 are being kept.
 - A connection ends after an hour without input (even on the mate's turn), a line of over 256 bytes, a minute of not reading what's waiting to be sent, or when 64 KB of output has backed up at the server.
 - One address may send `new`, `practice`, `again` and `join` 600 times a minute in all. `standin` and `log` aren't counted. A `join` with an own code of a nest that's kept is neither counted nor refused by that limit, even from a player who is already at the nest.
+- A player's own code never changes. It's shown when they first take the seat, and straight after "A new … season begins." if they're at the nest, even in practice.
 - An own code has 16 characters, in four groups of four, and an invitation has 12.

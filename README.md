@@ -11,6 +11,8 @@ It's for mates who trust each other, because the server doesn't stop anyone who 
 
 Each player connects with a client such as `nc 127.0.0.1 9000`. One types `new` (or `new easy`, or `new hard`), and gets a `join` command to pass to the other. `rules` explains the game, and `help` lists the commands.
 
+Copy your own code when you're given it, because the server can't give it back once you've gone. It's shown when you first take your seat, and whenever `again` starts a season.
+
 If you're cut off, your own code brings you back, whatever commands your address has sent. A nest is kept for 15 minutes from when its last player leaves. At most 10,000 empty nests are kept, and when one more empties, the one that has been empty longest closes. Nothing is saved, so a restart ends every game.
 
 ## Play it
@@ -102,6 +104,7 @@ Only tested:
 - You're told when your mate's seat is empty, however the two of you come and go.
 - A code leads to its seat until the nest has been empty for 15 minutes or is crowded out, and then opens nothing. A nest never closes while somebody is at it.
 - Your own code works while your nest is kept, and spends none of your address's 600 deals and joins a minute. Every other `join` counts.
+- You're shown your own code as each season begins, it never changes, and no other seat is shown it.
 - Which season `replay` shows each player, however they come, go and use stand-ins, and when a player who joins is pointed to it.
 - The server hatches at least 70% of easy seasons, 45% of normal and 25% of hard. Its moves are told in a person's words, and its sits in a row as one message.
 - The notices and refusals of `practice` and `standin`, and a mate who comes back just as you ask for a stand-in.

@@ -70,7 +70,11 @@ test "a male in practice gets his board before the server opens each season" wit
     replay = neglect_eggs("bob")
     expect replay.count("The server played ") == 1
     expect replay.contains("\nThe server played the female from hour 0 to ")
-    expect_female_opened(send("bob", "again hard\n"), "A new hard season begins.\n", 36)
+    expect_female_opened(
+      send("bob", "again hard\n"),
+      "A new hard season begins.\n{code_line(opened)}",
+      36,
+    )
   })
 }
 
@@ -178,7 +182,8 @@ test "a stand-in outlasts the player who asked for it, but not its season" with 
     replay = neglect_eggs("ann")
     close("ann")
     expect call_in("ann", own_code(opened)) == "You are the female.\n{alone}{replay}"
-    expect send("ann", "again\n") == "A new easy season begins.\n{alone}{send("ann", "look\n")}"
+    expect send("ann", "again\n")
+      == "A new easy season begins.\n{code_line(opened)}{alone}{send("ann", "look\n")}"
     expect send("ann", "sit\n") == "You will sit from hour 0 to 1.\nWaiting for your mate.\n"
     expect send("ann", "standin\n").starts_with("{playing}Your mate will ")
     expect call_in("ann's phone", own_code(opened))

@@ -192,7 +192,8 @@ test "again shows each player the code that they were first given" with scenario
     close("bob")
     _ = receive("ann")
     expect send("ann", "again\n") == "{begins}{anns_code}{gone}{send("ann", "look\n")}"
-    expect call_in("bob", bobs_code) == "You are the male.\n{send("bob", "look\n")}"
+    expect call_in("bob", bobs_code)
+      == "You are the male.\nType replay to see your last season.\n{send("bob", "look\n")}"
   })
 }
 

@@ -93,7 +93,7 @@ pub table explain(rejection: Rejection) -> Str {
 // Seats a player as the female of a new nest.
 pub fn State.open_nest(edit self, edit tx: Tx, player: Int, level: Level, deal: Deal) {
   seat = @add_nest(edit tx, player, :female, Nest { level, season: Season(deal) })
-  _ = @issue_code(Pass { seat: seat.mate(), is_invitation: true })
+  @issue_code(Pass { seat: seat.mate(), is_invitation: true })
   @tell_if_alone(edit tx, seat)
   @show_season(edit tx, seat)
 }
@@ -264,6 +264,7 @@ pub fn State.play_again(edit self, edit tx: Tx, player: Int, level: Level, deal:
   if not nest.is_practice() { nest.server = none }
   for listener in [seat, seat.mate()] {
     @tell_seat(edit tx, listener, "A new {level.name} season begins.")
+    @show_return_code(edit tx, listener)
     @tell_if_alone(edit tx, listener)
     @show_season(edit tx, listener)
   }
@@ -370,11 +371,21 @@ fn State.tell_if_alone(edit self, edit tx: Tx, seat: Seat) {
 fn State.give_return_code(edit self, edit tx: Tx, seat: Seat) {
   claim keeps_seasons(old self, self)
 
-  code = @issue_code(Pass { seat, is_invitation: false })
+  @issue_code(Pass { seat, is_invitation: false })
+  @show_return_code(edit tx, seat)
+}
+
+fn State.show_return_code(edit self, edit tx: Tx, seat: Seat) {
+  claim identical(@nests, old @nests)
+
+  nest = @nests.at(seat.nest)
+  if not nest.players.has(seat.bird) { return }  // The server's seat in practice has no code.
+
+  code = nest.codes.get(seat.bird) else panic("a person's seat has a code")
   @tell_seat(edit tx, seat, "If you're cut off, come back with your own code: join {code}")
 }
 
-fn State.issue_code(edit self, pass: Pass) -> Text {
+fn State.issue_code(edit self, pass: Pass) {
   claim keeps_seasons(old self, self)
 
   // An own code is longer, since nothing limits how often an address can try to guess one.
@@ -383,7 +394,6 @@ fn State.issue_code(edit self, pass: Pass) -> Text {
   while @codes.has(code) { code = random_code(groups) }
   @codes.put(code, pass)
   @nests.at_to_edit(pass.seat.nest).codes[pass.seat.bird] = code
-  code
 }
 
 // Returns a code such as "k3vq-8hna-x2pd". Three groups have 59 random bits, and four have 79.
