@@ -1,8 +1,5 @@
 # Notes
 
-## Open questions
-- Should `log` show the catch of a mate's trip that's still out? The ticket says that a trip's line adds its catch, but rule 4 hides a catch until it lands, and the ticket doesn't name that rule. So rule 4 is kept, and that line reads "Hour 0, mate: fish 4" until the trip lands or the season is over. Your own trip's line has its catch at once.
-
 ## Rules that must always hold
 1. Every season that we're dealt can be won with both hands visible, and the schedule that we're shown afterward wins it.
 2. The bird that's earliest on the clock moves next, and a tie always goes to the female.
@@ -13,7 +10,7 @@
    - "Your mate is here." for each `join` that takes my seat, even if I'm still in it on another connection.
    - "Your mate has gone. Their seat is kept." when I give up my seat, by `new` or `practice`, by joining another nest or because my connection ends. It never says which. They hear it again if they come back, or start a season by `again`, while I'm away.
    - The level, their own code and their own board, when my `again` starts a season after ours is over.
-   - "The server stood in for you." as they take their seat, if the server has moved their bird since my `standin`. That goes on after the season has ended, until `again` replaces it.
+   - "The server stood in for you." once, the first time that they take their seat after the server has moved their bird for my `standin`. That may be after the season has ended, until `again` replaces it.
 6. A move that's refused costs me nothing, and on my turn I always have a move.
 7. The replay shows what we really did.
 8. I'm told when my mate's seat is empty, even if it emptied while I was cut off.
@@ -46,14 +43,16 @@
 - The builder is trusted. She can take up her own invitation, see the other hand, and pass on the male's own code in its place. She can then take that seat whenever she likes.
 - Signaling isn't prevented, whether by comings and goings, by timing or by how a run of sits is split up.
 - After a season, `look` shows the replay again, and either player's `again` starts the next for both, at the same level unless it names one. It doesn't wait for the other player.
+- A line is played in the season that's under way when it arrives, even if a mate's `again` came just before it.
 - `replay` works on either bird's turn, and gives the words that `look` gave. If there's a newer season, its last line is "Type look to see the season under way.", or "Type look to see the latest season." once that's over.
 - Whoever joins a nest is told "Type replay to see your last season.", just before what `look` shows, if `replay` would show a season that they moved in and `look` wouldn't show that one. Having moved in the season under way makes no difference. A move belongs to the seat, whichever connection typed it.
-- Once a season is over, `log` gives both players every trip's catch, even if the eggs went cold before it landed. It doesn't say which moves were the server's.
+- `log` leaves off the catch of a mate's trip until it lands or the season is over. Once a season is over, it gives both players every trip's catch, even if the eggs went cold before it landed. It doesn't say which moves were the server's.
 - Each player has a private code that takes their seat back, even from a connection that's still open. If nobody has joined her yet, a builder who comes back is shown the invitation again. `new`, `practice`, or joining another nest, gives up the seat that you had.
 - The server's sits come as one message only while they're in a row. Each of its other moves is a message of its own, as a person's would be.
 - Whoever comes back to a practice nest is told "The server is playing your mate.", even if its season is over. At any nest, that line comes before "Type replay to see your last season." `again` doesn't repeat it.
 - In the replay, only a person's move of the same bird breaks a run of the server's moves.
 - An empty nest's 15 minutes start afresh each time that it empties, however its last player left. Its players' own codes and any unused invitation work meanwhile. A player who empties one nest by joining an empty one closes neither, even when 10,000 are being kept.
+- All addresses share the 10,000 empty nests, so strangers can crowd a nest out before its 15 minutes are up.
 - A connection ends after an hour without input (even on the mate's turn), a line of over 256 bytes, a minute of not reading what's waiting to be sent, or when 64 KB of output has backed up at the server.
 - One address may send `new`, `practice`, `again` and `join` 600 times a minute in all. `standin` and `log` aren't counted. A `join` with an own code of a nest that's kept is neither counted nor refused by that limit, even from a player who is already at the nest.
 - A player's own code never changes. It's shown when they first take the seat, and straight after "A new … season begins." if they're at the nest, even in practice.

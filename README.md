@@ -13,7 +13,7 @@ Each player connects with a client such as `nc 127.0.0.1 9000`. One types `new` 
 
 Copy your own code when you're given it, because the server can't give it back once you've gone. It's shown when you first take your seat, and whenever `again` starts a season.
 
-If you're cut off, your own code brings you back, whatever commands your address has sent. A nest is kept for 15 minutes from when its last player leaves. At most 10,000 empty nests are kept, and when one more empties, the one that has been empty longest closes. Nothing is saved, so a restart ends every game.
+If you're cut off, your own code brings you back, whatever commands your address has sent. A nest is kept for 15 minutes from when its last player leaves. At most 10,000 empty nests are kept, and when one more empties, the one that has been empty longest closes. All addresses share those 10,000, so strangers can crowd yours out early. Nothing is saved, so a restart ends every game.
 
 ## Play it
 
@@ -38,6 +38,8 @@ Whoever is earliest on the clock moves next, and on a tie it's the female.
 | `leave` | - | 1 | no change | Abandons the nest for the shore. |
 
 Your hunger can't pass 10. In each hour when neither bird sits, the eggs lose the warmth on that hour's weather card. You win if they have any left at the end. Win or lose, you then see both hands, and a winning schedule beside your own. `again` deals another season, and `replay` shows the last finished one at your nest in which you made a move yourself, however many have followed it. A stand-in's moves aren't yours. If you've moved in none, it shows the last that finished there.
+
+Either player's `again` starts the next season at once. A line is played in the season that's under way when it arrives, even if your mate's `again` came just before it, so a late move can open a season that you haven't seen.
 
 To catch up, `log` lists the season's moves, oldest first, with the hour that each began:
 

@@ -211,6 +211,7 @@ test "a mate who missed the end is told of the stand-in, until another season be
       }
 
     expect not call_in("phone", code).contains(stood_in)
+    expect send("phone", "replay\n").contains("\nThe server played the {bird} from hour 0 to ")
   })
 }
 

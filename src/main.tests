@@ -197,6 +197,18 @@ test "again shows each player the code that they were first given" with scenario
   })
 }
 
+test "a move that's half typed as a mate's again arrives is played in the new season"
+    with scenarios {
+  with_server(() => {
+    _ = pair_up()
+    _ = neglect_eggs()
+    expect send("ann", "lea") == ""
+    _ = send("bob", "again\n")
+    expect send("ann", "ve\n").contains("You will leave")
+    expect send("ann", "log\n") == "Hour 0, you: leave\n"
+  })
+}
+
 test "if both ask for another season at once, they get one" with scenarios {
   with_server(() => {
     _ = pair_up()
