@@ -88,6 +88,8 @@ That the server always moves by that way of choosing, and when it starts and sto
 
 Proved of coming and going: joining a nest, being cut off, quitting and the closing of an empty nest change no season at any nest that stays open, not even one that's kept for `replay`. Which nests stay open, and that `new` and `practice` leave other nests' seasons alone, are only tested.
 
+Proved of `replay`: the last finished season that you moved in is kept until your nest closes or you've moved in a newer one that's over, and it's the one that `replay` gives you. That `new` and `practice` leave it alone is only tested, as is what you get if you've moved in none.
+
 What none of these proofs cover:
 - That what's printed is right. The words and numbers of the board, the news, the log and the replay, including its verdict and the server's hours, are only tested.
 - The way between your connection and your seat. Reading your command, finding your seat and season, and sending you the answer are only tested, as are the server's other messages.
@@ -107,7 +109,7 @@ Only tested:
 - A code leads to its seat until the nest has been empty for 15 minutes or is crowded out, and then opens nothing. A nest never closes while somebody is at it.
 - Your own code works while your nest is kept, and spends none of your address's 600 deals and joins a minute. Every other `join` counts.
 - You're shown your own code as each season begins, it never changes, and no other seat is shown it.
-- Which season `replay` shows each player, however they come, go and use stand-ins, and when a player who joins is pointed to it.
+- However a pair come, go and use stand-ins, `replay` gives the words that `look` gave, and a player who joins is pointed to it just when it has an earlier season of their own.
 - The server hatches at least 70% of easy seasons, 45% of normal and 25% of hard. Its moves are told in a person's words, and its sits in a row as one message.
 - The notices and refusals of `practice` and `standin`, and a mate who comes back just as you ask for a stand-in.
 - Pairing, coming back, players who act at once, and the server's limits.

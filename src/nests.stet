@@ -41,6 +41,19 @@ fn Nest.has_own_earlier_replay(self, bird: Bird) -> Bool {
     and not @season.supersedes(kept, bird)
 }
 
+fn Nest.begin_season(edit self, deal: Deal) {
+  claim every bird: Bird {
+    own_last_season(self, bird) == own_last_season(old self, bird)
+  }
+
+  claim @season.steps.is_empty()
+
+  finished = Frozen.of(replace(edit @season, Season(deal)))
+  for bird in Bird.all {
+    if finished.supersedes(@previous_for(bird), bird) { @previous[bird] = finished }
+  }
+}
+
 // Such a nest is closed to players at once, though it's only swept away later.
 fn Nest.has_expired(self, now: MonotonicTime) -> Bool {
   @emptied_at is some(emptied) and now - emptied >= 1m * minutes_kept_empty
@@ -54,6 +67,50 @@ spec fn keeps_seasons(before: State, after: State) -> Bool {
         and nest.season == was.season
         and nest.previous == was.previous
         and (nest.server is none or nest.server == was.server)
+    }
+  }
+}
+
+// The season is over, and the bird has a move in it that wasn't the server's.
+spec fn is_own_finished(season: Season, bird: Bird) -> Bool {
+  season.game.turn() is none
+    and season.steps.any(step => step.bird == bird and not season.server_steps.has(step))
+}
+
+// The last finished season that a bird's player moved in, of those that a nest has.
+spec fn own_last_season(nest: Nest, bird: Bird) -> Season? {
+  if is_own_finished(nest.season, bird) { return nest.season }
+  kept = try nest.previous.get(bird)
+  if is_own_finished(kept.value, bird) { kept.value } else { none }
+}
+
+// The last line of a player's own replay, given the nest's latest season.
+spec fn prompt_after(latest: Season, bird: Bird) -> Str {
+  if is_own_finished(latest, bird) { return "Type again for another season." }
+  if latest.game.turn() is none {
+    "Type look to see the latest season."
+  } else {
+    "Type look to see the season under way."
+  }
+}
+
+// While a nest stays open, a player's last season gives way only to a newer one of their own.
+spec fn keeps_own_seasons(before: State, after: State) -> Bool {
+  every id: NestId, bird: Bird {
+    if before.nests.get(id) is some(was) and after.nests.get(id) is some(nest) {
+      own_last_season(nest, bird) == own_last_season(was, bird)
+        or is_own_finished(nest.season, bird)
+    }
+  }
+}
+
+// Each nest has the seasons that it had, though one that was under way may have moved on.
+spec fn keeps_finished_seasons(before: State, after: State) -> Bool {
+  every id: NestId {
+    if after.nests.get(id) is some(nest) {
+      before.nests.get(id) is some(was)
+        and nest.previous == was.previous
+        and (nest.season == was.season or was.season.game.turn() is not none)
     }
   }
 }
@@ -183,6 +240,7 @@ pub fn State.play(edit self, edit tx: Tx, player: Int, move: Move, times: Int = 
   }
 
   claim every telling.play failed refusal { fails Rejection.illegal(refusal) }
+  claim keeps_finished_seasons(old self, self)
 
   // Each seat is told its own news, of this move or the server's, and nothing else.
   claim before State.tell_seat(_, _, to, lines) {
@@ -214,6 +272,8 @@ fn State.let_server_play(edit self, edit tx: Tx, id: NestId) {
     is_servers_turn(self, other) == (other != id and is_servers_turn(old self, other))
   }
 
+  claim keeps_finished_seasons(old self, self)
+
   // It never moves a bird that somebody is connected to.
   claim before telling.play_for_server(_, bird) {
     (old self).nests.get(id) is some(found) and not found.players.has(bird)
@@ -230,6 +290,7 @@ fn State.let_server_play(edit self, edit tx: Tx, id: NestId) {
 
   server = @nests.at(id).server else return
   while @nests.at(id).season.game.turn() == server.bird {
+    invariant keeps_finished_seasons(old self, self)
     invariant @nests.get(id)?.server?.bird == server.bird
     invariant every other: NestId {
       if other != id {
@@ -256,11 +317,7 @@ pub fn State.play_again(edit self, edit tx: Tx, player: Int, level: Level, deal:
   seat = @seat_of(player)
   edit nest = @nests.at_to_edit(seat.nest)
   nest.level = level
-  finished = Frozen.of(replace(edit nest.season, Season(deal)))
-  for bird in Bird.all {
-    if finished.supersedes(nest.previous_for(bird), bird) { nest.previous[bird] = finished }
-  }
-
+  nest.begin_season(deal)
   if not nest.is_practice() { nest.server = none }
   for listener in [seat, seat.mate()] {
     @tell_seat(edit tx, listener, "A new {level.name} season begins.")
@@ -285,6 +342,13 @@ pub fn State.log(self, player: Int) -> Text {
 }
 
 pub fn State.last_replay(self, player: Int) -> Text {
+  // A player with a seat gets the replay of the last finished season that they moved in.
+  claim if @players.get(player)?.seat is some(own)
+      and @nests.get(own.nest) is some(found)
+      and own_last_season(found, own.bird) is some(played) {
+    succeeds and replay.report(played, prompt_after(found.season, own.bird)) == result
+  }
+
   seat = @seat_of(player)
   nest = @nests.at(seat.nest)
   telling.last_replay(nest.season, nest.previous_for(seat.bird), seat.bird)

@@ -7,6 +7,7 @@ import shared_state { KeyQueue, SharedState, Table, Tx, Visitor }
 import tasks
 import ./dealer { Deal, Level }
 import ./game { Bird, Move, Refusal }
+import ./replay
 import ./screen
 import ./season { Season }
 import ./telling
@@ -33,6 +34,7 @@ pub type State {
   claim every pub method {
     if nobody_waits_on_server(old self) { nobody_waits_on_server(self) }
   }
+  claim every pub method except [open_nest, practice] { keeps_own_seasons(old self, self) }
 
 fn State.visit_tables(edit self, edit visitor: Visitor) {
   @players.visit(edit visitor)

@@ -40,6 +40,8 @@ pub fn log(season: Season, bird: Bird) -> Text { screen.log(season.log(bird), bi
 
 // Makes a move up to `times` in all, and returns what each bird is told of that.
 pub fn play(edit season: Season, bird: Bird, move: Move, times: Int) -> News {
+  claim if (old season).game.turn() is none { fails and identical(season, old season) }
+
   female_before = season.view(:female)
   male_before = season.view(:male)
   season.play_up_to(bird, move, times)
