@@ -59,94 +59,6 @@ fn Nest.has_expired(self, now: MonotonicTime) -> Bool {
   @emptied_at is some(emptied) and now - emptied >= 1m * minutes_kept_empty
 }
 
-// Each nest that's still open has the seasons that it had, and the server has gained no seat there.
-spec fn keeps_seasons(before: State, after: State) -> Bool {
-  every id: NestId {
-    if after.nests.get(id) is some(nest) {
-      before.nests.get(id) is some(was)
-        and nest.season == was.season
-        and nest.previous == was.previous
-        and (nest.server is none or nest.server == was.server)
-    }
-  }
-}
-
-// The season is over, and the bird has a move in it that wasn't the server's.
-spec fn is_own_finished(season: Season, bird: Bird) -> Bool {
-  season.game.turn() is none
-    and season.steps.any(step => step.bird == bird and not season.server_steps.has(step))
-}
-
-// The last finished season that a bird's player moved in, of those that a nest has.
-spec fn own_last_season(nest: Nest, bird: Bird) -> Season? {
-  if is_own_finished(nest.season, bird) { return nest.season }
-  kept = try nest.previous.get(bird)
-  if is_own_finished(kept.value, bird) { kept.value } else { none }
-}
-
-// The last line of a player's own replay, given the nest's latest season.
-spec fn prompt_after(latest: Season, bird: Bird) -> Str {
-  if is_own_finished(latest, bird) { return "Type again for another season." }
-  if latest.game.turn() is none {
-    "Type look to see the latest season."
-  } else {
-    "Type look to see the season under way."
-  }
-}
-
-// While a nest stays open, a player's last season gives way only to a newer one of their own.
-spec fn keeps_own_seasons(before: State, after: State) -> Bool {
-  every id: NestId, bird: Bird {
-    if before.nests.get(id) is some(was) and after.nests.get(id) is some(nest) {
-      own_last_season(nest, bird) == own_last_season(was, bird)
-        or is_own_finished(nest.season, bird)
-    }
-  }
-}
-
-// Each nest has the seasons that it had, though one that was under way may have moved on.
-spec fn keeps_finished_seasons(before: State, after: State) -> Bool {
-  every id: NestId {
-    if after.nests.get(id) is some(nest) {
-      before.nests.get(id) is some(was)
-        and nest.previous == was.previous
-        and (nest.season == was.season or was.season.game.turn() is not none)
-    }
-  }
-}
-
-spec fn is_servers_turn(state: State, id: NestId) -> Bool {
-  state.nests.get(id) is some(nest)
-    and nest.server is some(server)
-    and nest.season.game.turn() == server.bird
-}
-
-spec fn nobody_waits_on_server(state: State) -> Bool {
-  every id: NestId { not is_servers_turn(state, id) }
-}
-
-// Why a command did nothing.
-pub type Rejection =
-  | no_nest
-  | unknown_code
-  | own_nest
-  | season_under_way
-  | no_replay
-  | mate_is_here
-  | server_is_playing
-  | illegal(Refusal)
-
-pub table explain(rejection: Rejection) -> Str {
-  :no_nest           => "You have no nest yet. Type new, or join and a code."
-  :unknown_code      => "No seat has that code."
-  :own_nest          => "You're already at that nest."
-  :season_under_way  => "A season is under way. Type look to see it."
-  :no_replay         => "No season has finished at this nest yet."
-  :mate_is_here      => "Your mate is still here."
-  :server_is_playing => "The server is already playing your mate."
-  :illegal(refusal)  => screen.explain(refusal)
-}
-
 // Seats a player as the female of a new nest.
 pub fn State.open_nest(edit self, edit tx: Tx, player: Int, level: Level, deal: Deal) {
   seat = @add_nest(edit tx, player, :female, Nest { level, season: Season(deal) })

@@ -1,14 +1,14 @@
 // The state that all connections share. A change runs on a draft, so if it fails or panics, the
 // state stays as it was and the other connections carry on.
-part nests
+part nests, state_specs
 
 import clock { random_id }
 import shared_state { KeyQueue, SharedState, Table, Tx, Visitor }
 import tasks
 import ./dealer { Deal, Level }
-import ./game { Bird, Move, Refusal }
+import ./game { Bird, Move }
+import ./rejection { Rejection }
 import ./replay
-import ./screen
 import ./season { Season }
 import ./telling
 

@@ -1,6 +1,7 @@
 import ./cards { Hand, Setup, Trip }
 import ./game { Game }
 import ./instinct
+import ./rejection { explain }
 import ./samples
 import ./season { Step }
 import ./solver

@@ -8,6 +8,7 @@ import server/listener
 import server/rate
 import ./command { Command }
 import ./dealer { Deal, Level }
+import ./rejection { Rejection, explain }
 import ./state { Shared }
 
 const max_line_size = 256
@@ -60,8 +61,8 @@ pub fn handle_connection(edit connection: listener.Connection) {
       some(parsed) if is_counted(parsed) and not rate.spend(seating_rate, address_key, 1) => {
         tell(player, "Too many deals and joins from your address. Try again in a minute.")
       }
-      some(parsed) => run_command(player, parsed) catch state.Rejection(rejection) {
-        tell(player, state.explain(rejection))
+      some(parsed) => run_command(player, parsed) catch Rejection(rejection) {
+        tell(player, explain(rejection))
       }
       none if line.trim().is_empty() => {}
       none => tell(player, "That isn't a command. Type help for the list.")
