@@ -3,7 +3,6 @@ part of state
 
 const code_letters = "abcdefghjkmnpqrstuvwxyz23456789"  // None of these looks like another.
 pub const minutes_kept_empty = 15
-const server_notice = "The server is playing your mate."
 
 type NestId = distinct Int
 
@@ -13,10 +12,6 @@ fn Seat.mate(self) -> Seat { Seat { nest: @nest, bird: @bird.mate() } }
 
 // What a code is good for. An invitation works only once, since the mate knows it.
 data Pass { seat: Seat, is_invitation: Bool }
-
-// A seat that the server plays, in practice or as a stand-in. A stand-in ends with its season, but
-// this is kept until the next begins, so that whoever takes the seat can be told of its moves.
-data ServerSeat { bird: Bird, is_practice: Bool, has_moved: Bool = false }
 
 // A bird that's missing from `players` has nobody connected to it.
 type Nest {
@@ -29,8 +24,6 @@ type Nest {
   emptied_at: MonotonicTime? = none,  // none while anybody is at the nest
 }
   claim if @server is some(seat) { not @players.has(seat.bird) }
-
-fn Nest.is_practice(self) -> Bool { @server is some(server) and server.is_practice }
 
 fn Nest.previous_for(self, bird: Bird) -> Season? { @previous.get(bird)?.value }
 
@@ -65,15 +58,6 @@ pub fn State.open_nest(edit self, edit tx: Tx, player: Int, level: Level, deal: 
   @issue_code(Pass { seat: seat.mate(), is_invitation: true })
   @tell_if_alone(edit tx, seat)
   @show_season(edit tx, seat)
-}
-
-// Seats a player at a new nest, whose other seat is the server's and has no code.
-pub fn State.practice(edit self, edit tx: Tx, player: Int, level: Level, deal: Deal, bird: Bird) {
-  server = ServerSeat { bird: bird.mate(), is_practice: true }
-  seat = @add_nest(edit tx, player, bird, Nest { level, season: Season(deal), server })
-  @tell_seat(edit tx, seat, server_notice)
-  @show_season(edit tx, seat)
-  @let_server_play(edit tx, seat.nest)
 }
 
 fn State.add_nest(edit self, edit tx: Tx, builder: Int, bird: Bird, take nest: Nest) -> Seat {
@@ -125,146 +109,6 @@ pub fn State.join(edit self, edit tx: Tx, player: Int, code: Str) {
 
   @show_season(edit tx, seat)
   @tell_seat(edit tx, seat.mate(), "Your mate is here.")
-}
-
-// Has the server play the player's mate, until they take their seat or the season ends.
-pub fn State.stand_in(edit self, edit tx: Tx, player: Int) {
-  seat = @seat_of(player)
-  edit nest = @nests.at_to_edit(seat.nest)
-  if nest.season.game.outcome() is not none { fail Rejection.illegal(:season_over) }
-  if nest.players.has(seat.bird.mate()) { fail Rejection.mate_is_here }
-  if nest.server is not none { fail Rejection.server_is_playing }
-
-  nest.server = ServerSeat { bird: seat.bird.mate(), is_practice: false }
-  @tell_seat(edit tx, seat, server_notice)
-  @let_server_play(edit tx, seat.nest)
-}
-
-// Makes a move, and repeats it up to `times` in all while the rules allow it.
-pub fn State.play(edit self, edit tx: Tx, player: Int, move: Move, times: Int = 1) {
-  // A player moves only their own bird, and a refusal reaches them just as the rules gave it.
-  claim before telling.play(_, bird, made, asked) {
-    last State.seat_of(_, mover) returned own
-      and mover == player
-      and bird == own.bird
-      and made == move
-      and asked == times
-  }
-
-  claim every telling.play failed refusal { fails Rejection.illegal(refusal) }
-  claim keeps_finished_seasons(old self, self)
-
-  // Each seat is told its own news, of this move or the server's, and nothing else.
-  claim before State.tell_seat(_, _, to, lines) {
-    (last telling.play returned news and lines == news.to(to.bird))
-      or (last telling.play_for_server(_, bird) returned told
-        and bird == to.bird.mate()
-        and lines == told)
-  }
-
-  claim never uses State.tell except [State.tell_seat]
-
-  seat = @seat_of(player)
-  edit season = @nests.at_to_edit(seat.nest).season
-  news = telling.play(edit season, seat.bird, move, times) catch refusal {
-    fail Rejection.illegal(refusal)
-  }
-
-  for bird in Bird.all {
-    @tell_seat(edit tx, Seat { nest: seat.nest, bird }, news.to(bird))
-  }
-
-  @let_server_play(edit tx, seat.nest)
-}
-
-// Has the server move for as long as it's its turn. That happens in the change that gave it the
-// turn, so nobody can come or go in between.
-fn State.let_server_play(edit self, edit tx: Tx, id: NestId) {
-  claim every other: NestId {
-    is_servers_turn(self, other) == (other != id and is_servers_turn(old self, other))
-  }
-
-  claim keeps_finished_seasons(old self, self)
-
-  // It never moves a bird that somebody is connected to.
-  claim before telling.play_for_server(_, bird) {
-    (old self).nests.get(id) is some(found) and not found.players.has(bird)
-  }
-
-  // The news goes to that bird's mate.
-  claim before State.tell_seat(_, _, to, lines) {
-    last telling.play_for_server(_, bird) returned told
-      and to == Seat { nest: id, bird: bird.mate() }
-      and lines == told
-  }
-
-  claim never uses State.tell except [State.tell_seat]
-
-  server = @nests.at(id).server else return
-  while @nests.at(id).season.game.turn() == server.bird {
-    invariant keeps_finished_seasons(old self, self)
-    invariant @nests.get(id)?.server?.bird == server.bird
-    invariant every other: NestId {
-      if other != id {
-        is_servers_turn(self, other) == is_servers_turn(old self, other)
-      }
-    }
-
-    edit nest = @nests.at_to_edit(id)
-    nest.server = ServerSeat { ..server, has_moved: true }
-    news = telling.play_for_server(edit nest.season, server.bird)
-    @tell_seat(edit tx, Seat { nest: id, bird: server.bird.mate() }, news)
-  }
-}
-
-// Returns the level of the season that the player has finished.
-pub fn State.finished_level(self, player: Int) -> Level {
-  nest = @nests.at(@seat_of(player).nest)
-  if nest.season.game.outcome() is none { fail Rejection.season_under_way }
-  nest.level
-}
-
-pub fn State.play_again(edit self, edit tx: Tx, player: Int, level: Level, deal: Deal) {
-  _ = @finished_level(player)  // Their mate may have begun a season while this one was being dealt.
-  seat = @seat_of(player)
-  edit nest = @nests.at_to_edit(seat.nest)
-  nest.level = level
-  nest.begin_season(deal)
-  if not nest.is_practice() { nest.server = none }
-  for listener in [seat, seat.mate()] {
-    @tell_seat(edit tx, listener, "A new {level.name} season begins.")
-    @show_return_code(edit tx, listener)
-    @tell_if_alone(edit tx, listener)
-    @show_season(edit tx, listener)
-  }
-
-  @let_server_play(edit tx, seat.nest)
-}
-
-pub fn State.look(edit self, edit tx: Tx, player: Int) { @show_season(edit tx, @seat_of(player)) }
-
-pub fn State.log(self, player: Int) -> Text {
-  // A player with a seat gets the log of their own bird, in their own nest's season.
-  claim if @players.get(player)?.seat is some(own) and @nests.get(own.nest) is some(nest) {
-    succeeds and result == telling.log(nest.season, own.bird)
-  }
-
-  seat = @seat_of(player)
-  telling.log(@nests.at(seat.nest).season, seat.bird)
-}
-
-pub fn State.last_replay(self, player: Int) -> Text {
-  // A player with a seat gets the replay of the last finished season that they moved in.
-  claim if @players.get(player)?.seat is some(own)
-      and @nests.get(own.nest) is some(found)
-      and own_last_season(found, own.bird) is some(played) {
-    succeeds and replay.report(played, prompt_after(found.season, own.bird)) == result
-  }
-
-  seat = @seat_of(player)
-  nest = @nests.at(seat.nest)
-  telling.last_replay(nest.season, nest.previous_for(seat.bird), seat.bird)
-    else fail Rejection.no_replay
 }
 
 fn State.seat_of(self, player: Int) -> Seat { @players.at(player).seat else fail Rejection.no_nest }
@@ -388,19 +232,4 @@ fn State.tell_seat(edit self, edit tx: Tx, seat: Seat, lines: Str) {
 
   player = @nests.at(seat.nest).players.get(seat.bird) else return
   @tell(edit tx, player, lines)
-}
-
-fn State.show_season(edit self, edit tx: Tx, seat: Seat) {
-  claim identical(@nests, old @nests)
-  claim before State.tell_seat(_, _, to, lines) {
-    to == seat
-      and last telling.look(_, bird) returned shown
-      and bird == seat.bird
-      and lines == shown
-  }
-
-  claim never uses State.tell except [State.tell_seat]
-
-  season = @nests.at(seat.nest).season
-  @tell_seat(edit tx, seat, telling.look(season, seat.bird))
 }

@@ -1,6 +1,6 @@
 // The state that all connections share. A change runs on a draft, so if it fails or panics, the
 // state stays as it was and the other connections carry on.
-part nests, state_specs
+part nests, playing, server_seat, state_specs
 
 import clock { random_id }
 import shared_state { KeyQueue, SharedState, Table, Tx, Visitor }
