@@ -1,6 +1,6 @@
 // The state that all connections share. A change runs on a draft, so if it fails or panics, the
 // state stays as it was and the other connections carry on.
-part nests, playing, server_seat, state_specs
+part nests, seats, codes, playing, server_seat, state_specs
 
 import clock { random_id }
 import shared_state { KeyQueue, SharedState, Table, Tx, Visitor }
@@ -44,18 +44,6 @@ fn State.visit_tables(edit self, edit visitor: Visitor) {
 }
 
 pub fn new() -> SharedState<State> { shared_state.new(State {}, State.visit_tables) }
-
-// Frees the memory of expired nests until it's canceled. Each has a change of its own, so that the
-// drafts stay small.
-pub fn sweep_nests() {
-  while tasks.sleep(1m) is :woke {
-    tasks.isolated(() => {
-      while shared_state.change(Shared, (state, _) => state.sweep_nest()) {}
-    }) catch report {
-      Log.line("a sweep of the nests failed: {report}")
-    }
-  }
-}
 
 // Adds a player, and returns their id.
 pub fn State.connect(edit self) -> Int {
