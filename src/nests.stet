@@ -10,7 +10,7 @@ type Nest {
   level: Level,
   season: Season,
   previous: Map<Bird, Frozen<Season>> = Map(),  // each bird's replay from before `season`
-  codes: Map<Bird, Text> = Map(),
+  codes: Map<Bird, Text> = Map(),               // in step with State.codes, as codes.stet explains
   players: Map<Bird, Int> = Map(),
   server: ServerSeat? = none,
   emptied_at: MonotonicTime? = none,  // none while anybody is at the nest
@@ -42,7 +42,7 @@ fn Nest.begin_season(edit self, deal: Deal) {
 // Seats a player as the female of a new nest.
 pub fn State.open_nest(edit self, edit tx: Tx, player: Int, level: Level, deal: Deal) {
   seat = @add_nest(edit tx, player, :female, Nest { level, season: Season(deal) })
-  @issue_code(Pass { seat: seat.mate(), is_invitation: true })
+  @issue_invitation(seat.mate())
   @tell_if_alone(edit tx, seat)
   @show_season(edit tx, seat)
 }
@@ -58,8 +58,20 @@ fn State.add_nest(edit self, edit tx: Tx, builder: Int, bird: Bird, take nest: N
   seat = Seat { nest: NestId(@last_id), bird }
   @nests.put(seat.nest, nest)
   @take_seat(edit tx, builder, seat)
-  @give_return_code(edit tx, seat)
+  @give_own_code(edit tx, seat)
   seat
+}
+
+// Starts a nest's 15 minutes, and makes room for it among the empty nests that are kept.
+fn State.mark_empty(edit self, id: NestId) {
+  @nests.at_to_edit(id).emptied_at = Clock.monotonic()
+  @empty_nests.push_back(id)
+  if @empty_nests.size() > @max_empty_nests { @close_longest_empty() }
+}
+
+fn State.mark_occupied(edit self, id: NestId) {
+  @empty_nests.remove(id)
+  @nests.at_to_edit(id).emptied_at = none
 }
 
 // Such a nest is closed to players at once, though it's only swept away later.
@@ -93,6 +105,6 @@ fn State.close_longest_empty(edit self) {
   claim keeps_seasons(old self, self)
 
   id = @empty_nests.pop_front() else panic("there's an empty nest")
-  for code in @nests.at(id).codes.values() { @codes.remove(code) }
+  @withdraw_codes(id)
   @nests.remove(id)
 }

@@ -54,7 +54,7 @@ pub fn State.play_again(edit self, edit tx: Tx, player: Int, level: Level, deal:
   if not nest.is_practice() { nest.server = none }
   for listener in [seat, seat.mate()] {
     @tell_seat(edit tx, listener, "A new {level.name} season begins.")
-    @show_return_code(edit tx, listener)
+    @show_own_code(edit tx, listener)
     @tell_if_alone(edit tx, listener)
     @show_season(edit tx, listener)
   }

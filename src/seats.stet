@@ -14,11 +14,7 @@ pub fn State.join(edit self, edit tx: Tx, player: Int, code: Str) {
   if @players.at(player).seat?.nest == seat.nest { fail Rejection.own_nest }
 
   @take_seat(edit tx, player, seat)
-  if is_invitation {
-    @codes.remove(code)
-    @give_return_code(edit tx, seat)
-  }
-
+  if is_invitation { @give_own_code(edit tx, seat) }
   @tell_if_alone(edit tx, seat)
   nest = @nests.at(seat.nest)
   is_under_way = nest.season.game.outcome() is none
@@ -37,8 +33,7 @@ fn State.take_seat(edit self, edit tx: Tx, player: Int, seat: Seat) {
   claim keeps_seasons(old self, self)
 
   // This comes first, or the nest that the player leaves could crowd out the one that they join.
-  @empty_nests.remove(seat.nest)
-  @nests.at_to_edit(seat.nest).emptied_at = none
+  @mark_occupied(seat.nest)
   @leave_seat(edit tx, player)
 
   // A player who comes back may do so before their old connection is known to be dead.
@@ -65,9 +60,7 @@ fn State.leave_seat(edit self, edit tx: Tx, player: Int) {
   edit nest = @nests.at_to_edit(seat.nest)
   nest.players.swap_remove(seat.bird)
   if nest.players.is_empty() {
-    nest.emptied_at = Clock.monotonic()
-    @empty_nests.push_back(seat.nest)
-    if @empty_nests.size() > @max_empty_nests { @close_longest_empty() }
+    @mark_empty(seat.nest)
   } else {
     @tell_if_alone(edit tx, seat.mate())
   }
@@ -80,8 +73,7 @@ fn State.tell_if_alone(edit self, edit tx: Tx, seat: Seat) {
   nest = @nests.at(seat.nest)
   if nest.players.has(seat.bird.mate()) or nest.is_practice() { return }
 
-  code = nest.codes.get(seat.bird.mate()) else panic("a person's seat has a code")
-  notice = if @codes.at(code).is_invitation {
+  notice = if @unused_invitation(seat.mate()) is some(code) {
     "Have your mate connect and type: join {code}"
   } else {
     "Your mate has gone. Their seat is kept."

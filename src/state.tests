@@ -24,12 +24,8 @@ fn seated(deal: Deal) -> State {
   _ = state.connect()
   _ = state.connect()
   state.open_nest(edit tx, ann, :easy, deal)
-  state.join(edit tx, bob, state.code_for(state.seat_of(ann).mate()))
+  state.join(edit tx, bob, copy state.code_for(state.seat_of(ann).mate()))
   state
-}
-
-fn State.code_for(self, seat: Seat) -> Text {
-  @nests.at(seat.nest).codes.get(seat.bird) else panic("the seat has no code")
 }
 
 test "a nest lasts for 15 minutes after both players have left it, and then leaves nothing behind" {
@@ -85,7 +81,7 @@ test "at the limit, leaving one nest for the longest empty closes neither" {
   var state = State { max_empty_nests: 1 }, tx = Tx.for_test()
   (player, codes) = state.add_builder(edit tx)
   state.open_nest(edit tx, player, :easy, samples.deal())
-  second_code = state.code_for(state.seat_of(player))
+  second_code = copy state.code_for(state.seat_of(player))
   expect state.join(edit tx, player, codes[0]) succeeds
   expect state.join(edit tx, player, second_code) succeeds
 }
@@ -177,7 +173,7 @@ test "in either seat of a dealt season, a player is told the same whatever their
     expect states[0].heard_by(listener) == states[1].heard_by(listener)
 
     // The player comes back on a new connection before each move.
-    returning = states.map(state => state.code_for(state.seat_of(listener)))
+    returning = states.map(state => copy state.code_for(state.seat_of(listener)))
     for at, edit state in states {
       listener = state.connect()
       state.join(edit tx, listener, returning[at])
@@ -240,6 +236,10 @@ test "seats, nests and codes agree however players come and go" (visits: List<(u
       for bird, holder in state.nests.at(id).players {
         expect state.seat_of(holder) == Seat { nest: id, bird }
         seated += 1
+      }
+
+      for bird, code in state.nests.at(id).codes {
+        expect state.codes.at(code).seat == Seat { nest: id, bird }
       }
     }
 
@@ -342,7 +342,7 @@ test "a practice season that goes cold cuts the server's run short" {
 
 test "a mate's move breaks a stand-in's run, but a visit doesn't" {
   var state = seated(dealer.deal(:easy, 16)), tx = Tx.for_test()
-  code = state.code_for(state.seat_of(bob))
+  code = copy state.code_for(state.seat_of(bob))
   state.play(edit tx, ann, :feed)
   state.play(edit tx, bob, :fish(3))
 
@@ -398,7 +398,7 @@ test "the log has each move that was made, and is the same on coming back" {
   state.play(edit tx, ann, :fish(4))
   expect state.log(ann) == "Hour 0, you: fish 4, catch 2"
 
-  state.join(edit tx, bob, state.code_for(seat.mate()))
+  state.join(edit tx, bob, copy state.code_for(seat.mate()))
   expect state.log(bob) == "Hour 0, mate: fish 4"
   state.play(edit tx, bob, :sit, times: 4)
   expect state.log(bob) == """
@@ -425,7 +425,7 @@ test "the log has each move that was made, and is the same on coming back" {
 
   state.disconnect(edit tx, ann)
   returned = state.connect()
-  state.join(edit tx, returned, state.code_for(seat))
+  state.join(edit tx, returned, copy state.code_for(seat))
   expect state.log(returned) == hers
 }
 
@@ -436,7 +436,7 @@ test "the log lists a stand-in's move under the bird that it played" {
   state.open_nest(edit tx, ann, :easy, easy_deal())
   state.play(edit tx, ann, :sit)
   state.stand_in(edit tx, ann)
-  state.join(edit tx, bob, state.code_for(state.seat_of(ann).mate()))
+  state.join(edit tx, bob, copy state.code_for(state.seat_of(ann).mate()))
   expect state.log(bob) == "Hour 0, mate: sit\nHour 0, you: feed"
 }
 
