@@ -3,7 +3,9 @@
 import tasks
 import server/scenarios { close, wait, write_bytes }
 import ./game { Bird }
-import ./main { call_in, invitation, no_seat, own_code, pair_up, receive, send, with_server }
+import ./scene {
+  call_in, invitation, invitation_label, no_seat, own_code, pair_up, receive, send, with_server,
+}
 
 const too_many = "Too many deals and joins from your address. Try again in a minute.\n"
 const wrong_code = "join aaaa-aaaa-aaaa\n"
@@ -100,7 +102,7 @@ test "whatever an address has sent, own codes work for free, and all else gets 6
 
           reply = send("neighbor", line)
           expect reply.ends_with(too_many) == (spend(edit left, 1) == 0)
-          if reply.contains("connect and type: ") { unused = invitation(reply) }
+          if reply.contains(invitation_label) { unused = invitation(reply) }
         }
         :guesses(times) => {
           expect send("neighbor", wrong_code.repeat(times)).count(no_seat)

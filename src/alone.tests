@@ -1,25 +1,10 @@
 // A player whose mate the server plays, on the real main.
 import tasks
 import server/scenarios { close, wait }
-import ./main {
-  after_again, call_in, gone, invitation, no_seat, own_code, pair_up, receive, send, with_server,
-}
-
-const stood_in = "The server stood in for you.\n"
-const see_replay = "Type replay to see your last season.\n"
-const playing = "The server is playing your mate.\n"
-
-fn code_line(reply: Str) -> Text {
-  "If you're cut off, come back with your own code: {own_code(reply)}"
-}
-
-// Leaves the nest on every turn, and returns the replay.
-fn neglect_eggs(name: Str) -> Text {
-  loop {
-    reply = send(name, "leave\n")
-    expect reply.starts_with("You will leave")
-    if reply.cut_text("The season is over.\n").1 is some(replay) { return replay }
-  }
+import ./scene {
+  after_again, call_in, code_line, gone, invitation, invitation_line, neglect_eggs_alone,
+  neglect_eggs_together, no_nest, no_seat, not_a_command, own_code, pair_up, receive, see_replay,
+  send, server_playing, stood_in, with_server,
 }
 
 test "the greeting and help mention practice, and help has standin" with scenarios {
@@ -34,7 +19,7 @@ test "practice seats a female with no invitation, and the server answers her mov
   with_server(() => {
     opened = call_in("ann", "practice\n")
     board = send("ann", "look\n")
-    expect opened == "You are the female.\n{code_line(opened)}{playing}{board}"
+    expect opened == "You are the female.\n{code_line(opened)}{server_playing}{board}"
     expect board.contains("Hour 0 of 30.") and board.contains("Your move: ")
 
     told = send("ann", "sit 4\n")
@@ -43,7 +28,7 @@ test "practice seats a female with no invitation, and the server answers her mov
     )
     expect told.lines()[2].contains(" from hour 0 to ")
     for line in ["practice male easy\n", "practice easy easy\n"] {
-      expect send("ann", line) == "That isn't a command. Type help for the list.\n"
+      expect send("ann", line) == not_a_command
     }
 
     next_board = send("ann", "look\n")
@@ -66,8 +51,8 @@ fn expect_female_opened(reply: Str, heading: Str, hours: Int) {
 test "a male in practice gets his board before the server opens each season" with scenarios {
   with_server(() => {
     opened = call_in("bob", "practice easy male\n")
-    expect_female_opened(opened, "You are the male.\n{code_line(opened)}{playing}", 24)
-    replay = neglect_eggs("bob")
+    expect_female_opened(opened, "You are the male.\n{code_line(opened)}{server_playing}", 24)
+    replay = neglect_eggs_alone("bob")
     expect replay.count("The server played ") == 1
     expect replay.contains("\nThe server played the female from hour 0 to ")
     expect_female_opened(
@@ -81,7 +66,7 @@ test "a male in practice gets his board before the server opens each season" wit
 test "again shows a player in practice their code" with scenarios {
   with_server(() => {
     opened = send("ann", "practice easy\n")
-    _ = neglect_eggs("ann")
+    _ = neglect_eggs_alone("ann")
     expect send("ann", "again\n")
       == "A new easy season begins.\n{code_line(opened)}{send("ann", "look\n")}"
   })
@@ -94,7 +79,7 @@ test "a practice nest is kept and closed as any other" with scenarios {
     board = send("ann", "look\n")
     close("ann")
     wait(14m)
-    expect call_in("ann", code) == "You are the female.\n{playing}{board}"
+    expect call_in("ann", code) == "You are the female.\n{server_playing}{board}"
     _ = send("ann", "quit\n")
     wait(16m)
     expect call_in("ann's phone", code) == no_seat
@@ -109,13 +94,11 @@ test "practice shares an address's allowance with new and join" with scenarios {
   })
 }
 
-fn invitation_line(reply: Str) -> Text { "Have your mate connect and type: {invitation(reply)}" }
-
 test "an invitation ends a stand-in, whose moves stand" with scenarios {
   with_server(() => {
     opened = send("ann", "new easy\nsit\n")
     told = send("ann", "standin\n")
-    expect told.starts_with("{playing}Your mate will ") and told.contains(" from hour 0 to ")
+    expect told.starts_with("{server_playing}Your mate will ") and told.contains(" from hour 0 to ")
     expect told.contains("Hour 1 of 24.") and told.contains("Your move: ")
 
     joined = call_in("bob", invitation(opened))
@@ -133,13 +116,11 @@ test "an invitation ends a stand-in, whose moves stand" with scenarios {
 test "a stand-in that made no move leaves no trace" with scenarios {
   with_server(() => {
     opened = send("ann", "new easy\n")
-    expect send("ann", "standin\n") == playing
+    expect send("ann", "standin\n") == server_playing
     joined = call_in("bob", invitation(opened))
     expect joined == "You are the male.\n{code_line(joined)}{send("bob", "look\n")}"
-    for _ in 0..8 {
-      for name in ["ann", "bob"] { _ = send(name, "leave\n") }
-    }
-
+    _ = receive("ann")
+    _ = neglect_eggs_together()
     replay = send("bob", "replay\n")
     expect replay.contains("| COLD") and not replay.contains("The server played")
   })
@@ -149,19 +130,16 @@ test "standin's refusals come in order, and a mate hears none of them" with scen
   already = "The server is already playing your mate.\n"
   over = "The season is over.\n"
   with_server(() => {
-    expect call_in("ann", "standin\n") == "You have no nest yet. Type new, or join and a code.\n"
+    expect call_in("ann", "standin\n") == no_nest
     _ = pair_up()
     expect send("ann", "standin\n") == "Your mate is still here.\n"
     expect receive("bob") == ""
-    for _ in 0..8 {
-      for name in ["ann", "bob"] { _ = send(name, "leave\n") }
-    }
-
+    _ = neglect_eggs_together()
     expect send("bob", "standin\n") == over
     for opening in ["practice\n", "new\nstandin\n"] {
       _ = send("cy", opening)
       expect send("cy", "standin\n") == already
-      _ = neglect_eggs("cy")
+      _ = neglect_eggs_alone("cy")
       expect send("cy", "standin\n") == over
     }
   })
@@ -177,17 +155,17 @@ test "a stand-in outlasts the player who asked for it, but not its season" with 
     board = send("ann", "look\n")
     close("ann")
     wait(14m)
-    expect call_in("ann", own_code(opened)) == "You are the female.\n{alone}{playing}{board}"
+    expect call_in("ann", own_code(opened)) == "You are the female.\n{alone}{server_playing}{board}"
 
-    replay = neglect_eggs("ann")
+    replay = neglect_eggs_alone("ann")
     close("ann")
     expect call_in("ann", own_code(opened)) == "You are the female.\n{alone}{replay}"
     expect send("ann", "again\n")
       == "A new easy season begins.\n{code_line(opened)}{alone}{send("ann", "look\n")}"
     expect send("ann", "sit\n") == "You will sit from hour 0 to 1.\nWaiting for your mate.\n"
-    expect send("ann", "standin\n").starts_with("{playing}Your mate will ")
+    expect send("ann", "standin\n").starts_with("{server_playing}Your mate will ")
     expect call_in("ann's phone", own_code(opened))
-      .starts_with("You are the female.\n{alone}{playing}Type replay to see your last season.\n\n")
+      .starts_with("You are the female.\n{alone}{server_playing}{see_replay}\n")
   })
 }
 
@@ -200,7 +178,7 @@ test "a mate who missed the end is told of the stand-in, until another season be
     code = if leaver == "ann" { anns_code } else { bobs_code }
     close(leaver)
     _ = send(stayer, "standin\n")
-    replay = neglect_eggs(stayer)
+    replay = neglect_eggs_alone(stayer)
     if has_next_begun { _ = send(stayer, "again\n") }
     returned = call_in(leaver, code)
     expect returned
@@ -242,7 +220,7 @@ fn play_on_without_bob(seasons: Int) -> (Text, List<Text>) {
   _ = receive("ann")
   replays = List.filled_by(seasons, at => {
     _ = send("ann", if at == 0 { "standin\n" } else { "again\nstandin\n" })
-    neglect_eggs("ann")
+    neglect_eggs_alone("ann")
   })
 
   (bobs_code, replays)
@@ -274,10 +252,8 @@ test "my season is kept through any number of others, until I finish a newer one
     expect send("bob", "leave\n").contains("You will leave")
     expect send("bob", "replay\n") == after_again(replays[0])
 
-    for _ in 0..8 {
-      for name in ["ann", "bob"] { _ = send(name, "leave\n") }
-    }
-
+    _ = receive("ann")
+    _ = neglect_eggs_together()
     for name in ["ann", "bob"] {
       _ = receive(name)
       shown = send(name, "look\n")
@@ -290,7 +266,7 @@ test "a mate who has never moved gets the last replay, but isn't told that it's 
     with scenarios {
   with_server(() => {
     opened = send("ann", "new easy\nstandin\n")
-    replay = neglect_eggs("ann")
+    replay = neglect_eggs_alone("ann")
     _ = send("ann", "again\n")
     joined = call_in("bob", invitation(opened))
     expect joined == "You are the male.\n{code_line(joined)}{send("bob", "look\n")}"

@@ -4,28 +4,19 @@ import tasks
 import server/scenarios { checkpoint, close, send_sigterm, wait, write_bytes }
 import ./command { Command }
 import ./game { Bird }
+import ./scene {
+  Place, Visitor, after_again, call_in, code_label, code_line, gone, invitation, invitation_line,
+  neglect_eggs_together, no_nest, no_seat, not_a_command, own_code, pair_up, receive, reconnect,
+  see_replay, send, with_server,
+}
 import ./screen
 
-pub const gone = "Your mate has gone. Their seat is kept.\n"
-pub const no_seat = "No seat has that code.\n"
-const code_label = "If you're cut off, come back with your own code: "
 const no_moves = "No moves yet.\n"
-
-pub fn with_server(scenario: fn()) {
-  scenarios.run(main, settings: ["--listen", "127.0.0.1:8090"], scenario)
-}
-
-// Sends text on the named connection, which stays open, and returns what arrives within a second.
-pub fn send(connection: Str, text: Str) -> Text {
-  write_bytes(connection, text, 1s).bytes().utf8_lossy()
-}
-
-pub fn receive(connection: Str) -> Text { send(connection, "") }
 
 test "a player is greeted, may slip, and can quit" with scenarios {
   with_server(() => {
     expect receive("ann").starts_with("Shifts on the Nest")
-    expect send("ann", "\r\nhlep\r\n") == "That isn't a command. Type help for the list.\n"
+    expect send("ann", "\r\nhlep\r\n") == not_a_command
     expect send("ann", "help\n").starts_with("Commands:\n")
     expect send("ann", "help\n").contains("A nest is kept for 15 minutes")
     expect send("ann", "help\n")
@@ -69,25 +60,15 @@ test "a shutdown says goodbye, and doesn't wait for an idle player" with scenari
   })
 }
 
-// Returns the command that follows `label` in a reply.
-fn command_after(reply: Str, label: Str) -> Text {
-  rest = reply.cut_text(label).1 else panic("the reply has no code")
-  "{rest.cut('\n').0}\n"
-}
-
-pub fn invitation(reply: Str) -> Text { command_after(reply, "connect and type: ") }
-
-pub fn own_code(reply: Str) -> Text { command_after(reply, "your own code: ") }
-
 test "one player builds a nest, and another joins it by its code" with scenarios {
   with_server(() => {
-    expect send("ann", "look\n").ends_with("You have no nest yet. Type new, or join and a code.\n")
+    expect send("ann", "look\n").ends_with(no_nest)
     opened = send("ann", "new easy\n")
     expect opened.starts_with("You are the female.")
     expect opened.contains("Hour 0 of 24. Egg warmth 8.") and opened.contains("Your move: sit")
     expect send("ann", invitation(opened)) == "You're already at that nest.\n"
 
-    expect send("bob", "join aaaa-aaaa-aaaa\n").ends_with("No seat has that code.\n")
+    expect send("bob", "join aaaa-aaaa-aaaa\n").ends_with(no_seat)
     joined = send("bob", invitation(opened).upper_ascii())
     expect joined.starts_with("You are the male.") and joined.ends_with("Waiting for your mate.\n")
     expect receive("ann") == "Your mate is here.\n"
@@ -116,24 +97,6 @@ test "of players who take up an invitation at once, only one gets the seat" with
   })
 }
 
-// Seats Ann as the female and Bob as the male, and returns their own codes.
-pub fn pair_up() -> (Text, Text) {
-  opened = send("ann", "new easy\n")
-  joined = send("bob", invitation(opened))
-  _ = receive("ann")
-  (own_code(opened), own_code(joined))
-}
-
-// Both leave the nest until the eggs are cold. Returns the last that each of them was told.
-fn neglect_eggs() -> (Text, Text) {
-  loop {
-    expect send("ann", "leave\n").starts_with("You will leave")
-    told_bob = send("bob", "abandon\n")
-    told_ann = receive("ann")
-    if told_bob.contains("The season is over.") { return (told_ann, told_bob) }
-  }
-}
-
 test "a mate hears moves, and nothing else that's typed" with scenarios {
   with_server(() => {
     _ = pair_up()
@@ -160,7 +123,7 @@ test "moves sent at once are taken in the clock's order or refused" with scenari
 test "a season ends with the same replay for both" with scenarios {
   with_server(() => {
     _ = pair_up()
-    (told_ann, told_bob) = neglect_eggs()
+    (told_ann, told_bob) = neglect_eggs_together()
     replay = send("ann", "look\n")
     expect replay.contains("| COLD") and replay.contains("| HATCHED")
     expect told_ann.ends_with(replay) and told_bob.ends_with(replay)
@@ -173,7 +136,7 @@ test "again keeps the level unless it names one, and never interrupts a season" 
     _ = pair_up()
     expect send("bob", "again\n") == "A season is under way. Type look to see it.\n"
     for line in ["again hard\n", "again\n"] {
-      _ = neglect_eggs()
+      _ = neglect_eggs_together()
       expect send("bob", line).starts_with("A new hard season begins.")
       expect receive("ann").contains("Hour 0 of 36.")
     }
@@ -184,16 +147,15 @@ test "again shows each player the code that they were first given" with scenario
   with_server(() => {
     (anns_code, bobs_code) = pair_up()
     begins = "A new easy season begins.\n{code_label}"
-    _ = neglect_eggs()
+    _ = neglect_eggs_together()
     expect send("bob", "again\n") == "{begins}{bobs_code}{send("bob", "look\n")}"
     expect receive("ann") == "{begins}{anns_code}{send("ann", "look\n")}"
 
-    _ = neglect_eggs()
+    _ = neglect_eggs_together()
     close("bob")
     _ = receive("ann")
     expect send("ann", "again\n") == "{begins}{anns_code}{gone}{send("ann", "look\n")}"
-    expect call_in("bob", bobs_code)
-      == "You are the male.\nType replay to see your last season.\n{send("bob", "look\n")}"
+    expect call_in("bob", bobs_code) == "You are the male.\n{see_replay}{send("bob", "look\n")}"
   })
 }
 
@@ -201,7 +163,7 @@ test "a move that's half typed as a mate's again arrives is played in the new se
     with scenarios {
   with_server(() => {
     _ = pair_up()
-    _ = neglect_eggs()
+    _ = neglect_eggs_together()
     expect send("ann", "lea") == ""
     _ = send("bob", "again\n")
     expect send("ann", "ve\n").contains("You will leave")
@@ -212,7 +174,7 @@ test "a move that's half typed as a mate's again arrives is played in the new se
 test "if both ask for another season at once, they get one" with scenarios {
   with_server(() => {
     _ = pair_up()
-    _ = neglect_eggs()
+    _ = neglect_eggs_together()
     names: List<Text> = ["ann", "bob"]
     replies = simulate(only: [], () => tasks.map(names, name => send(name, "again\n")))
     for at, name in names {
@@ -231,7 +193,7 @@ test "a player who is cut off comes back to the same hand by their own code" wit
 
     close("bob")
     expect receive("ann") == gone
-    expect send("ann's spy", invited).ends_with("No seat has that code.\n")
+    expect send("ann's spy", invited).ends_with(no_seat)
     expect send("bob", come_back).ends_with("You are the male.\n{board}")
 
     // This time the old connection is still open.
@@ -257,12 +219,6 @@ test "a player who comes back is told if their mate went in the meantime" with s
   })
 }
 
-// Opens a new connection, and returns the reply to its first line.
-pub fn call_in(connection: Str, line: Str) -> Text {
-  expect receive(connection).starts_with("Shifts on the Nest")
-  send(connection, line)
-}
-
 test "a builder who is cut off alone gets her seat, invitation and board back" with scenarios {
   with_server(() => {
     opened = send("ann", "new easy\n")
@@ -271,7 +227,7 @@ test "a builder who is cut off alone gets her seat, invitation and board back" w
     close("ann")
     wait(14m)
     expect call_in("ann", own_code(opened))
-      == "You are the female.\nHave your mate connect and type: {invitation(opened)}{board}"
+      == "You are the female.\n{invitation_line(opened)}{board}"
   })
 }
 
@@ -282,8 +238,7 @@ test "an invitation to an empty nest works once" with scenarios {
     close("ann")
     wait(14m)
     joined = call_in("bob", invitation(opened))
-    code_line = "If you're cut off, come back with your own code: {own_code(joined)}"
-    expect joined == "You are the male.\n{code_line}{gone}{send("bob", "look\n")}"
+    expect joined == "You are the male.\n{code_line(joined)}{gone}{send("bob", "look\n")}"
     expect send("bob", "leave\n").starts_with("You will leave")
 
     expect call_in("ann", own_code(opened)).starts_with("You are the female.\n\nhour ")
@@ -326,7 +281,7 @@ test "a replay is kept for just 15 minutes after a quiet pair are hung up on" wi
   is_late = each(false, true)
   with_server(() => {
     (anns_code, _) = pair_up()
-    _ = neglect_eggs()
+    _ = neglect_eggs_together()
     replay = send("ann", "look\n")
     wait(1h + if is_late { 15m + 1s } else { 15m - 1s })
     expect call_in("ann's phone", anns_code)
@@ -354,11 +309,6 @@ test "a pair who come back at once, as their nest is due to close, keep any seat
   })
 }
 
-// Returns a replay as it reads once a newer season is under way.
-pub fn after_again(replay: Str) -> Text {
-  replay.replace("Type again for another season.", "Type look to see the season under way.")
-}
-
 test "a player who was cut off as a season ended can see its replay, even after again"
     with scenarios {
   with_server(() => {
@@ -379,16 +329,16 @@ test "a player who was cut off as a season ended can see its replay, even after 
     expect send("ann", "replay\n") == after_again(seen)
 
     board = send("ann", "look\n")
-    expect returned == "You are the female.\nType replay to see your last season.\n{board}"
+    expect returned == "You are the female.\n{see_replay}{board}"
     expect receive("bob") == "Your mate is here.\n"
   })
 }
 
 test "replay needs a seat, and a season that finished at that nest" with scenarios {
   with_server(() => {
-    expect call_in("ann", "replay\n") == "You have no nest yet. Type new, or join and a code.\n"
+    expect call_in("ann", "replay\n") == no_nest
     _ = pair_up()
-    _ = neglect_eggs()
+    _ = neglect_eggs_together()
     _ = send("ann", "new easy\n")
     expect send("ann", "replay\n") == "No season has finished at this nest yet.\n"
   })
@@ -397,11 +347,11 @@ test "replay needs a seat, and a season that finished at that nest" with scenari
 test "replay shows the latest season that finished, on either bird's turn" with scenarios {
   with_server(() => {
     _ = pair_up()
-    _ = neglect_eggs()
+    _ = neglect_eggs_together()
     first = send("ann", "look\n")
     _ = send("bob", "again hard\n")
     _ = receive("ann")
-    _ = neglect_eggs()
+    _ = neglect_eggs_together()
     second = send("ann", "look\n")
     expect second != first and send("ann", "replay\n") == second
 
@@ -414,9 +364,9 @@ test "replay shows the latest season that finished, on either bird's turn" with 
 test "a player who comes back to a second season's replay isn't pointed to another" with scenarios {
   with_server(() => {
     (anns_code, _) = pair_up()
-    _ = neglect_eggs()
+    _ = neglect_eggs_together()
     _ = send("ann", "again\n")
-    _ = neglect_eggs()
+    _ = neglect_eggs_together()
     replay = send("ann", "look\n")
     expect call_in("ann's phone", anns_code) == "You are the female.\n{replay}"
   })
@@ -424,10 +374,10 @@ test "a player who comes back to a second season's replay isn't pointed to anoth
 
 test "log needs a seat, takes no argument, and isn't counted with deals and joins" with scenarios {
   with_server(() => {
-    expect call_in("ann", "log\n") == "You have no nest yet. Type new, or join and a code.\n"
+    expect call_in("ann", "log\n") == no_nest
     _ = send("ann", "new easy\n")
     for line in ["log\n", "LOG\n"] { expect send("ann", line) == no_moves }
-    expect send("ann", "log 3\n") == "That isn't a command. Type help for the list.\n"
+    expect send("ann", "log 3\n") == not_a_command
 
     expect send("ann", "log\n".repeat(601)) == no_moves.repeat(601)
     expect send("ann", "new easy\n").starts_with("You are the female.")
@@ -450,7 +400,7 @@ test "log works on either bird's turn, on coming back, and until again" with sce
     opening = "Hour 0, you: leave\nHour 0, mate: leave\n"
     expect send("ann", "log\n") == opening
 
-    _ = neglect_eggs()
+    _ = neglect_eggs_together()
     replay = send("ann", "look\n")
     ended = send("ann", "log\n")
     expect ended.starts_with(opening)
@@ -488,8 +438,6 @@ test "guessing codes is slowed, and a season in play carries on" with scenarios 
 
 // The rest of this file checks all that one connection can make any other hear.
 
-pub type Visitor = ann | bob | cy | di
-
 type Deed =
   | send(Command)
   | chat(words: List<u8>)
@@ -498,9 +446,6 @@ type Deed =
   | let_eggs_go_cold
   | flood
   | hang_up
-
-// A nest is known by its number.
-pub data Place { nest: Int, bird: Bird }
 
 // What the visitors know from their own replies. `codes` has the `join` line for every seat so far.
 data Guestbook { places: Map<Visitor, Place> = Map(), codes: List<(Text, Place)> = [] }
@@ -613,11 +558,6 @@ fn news_for_mate(reply: Str, shown: Str) -> Text {
   }
 
   "Your mate{events.join("\n").trim_prefix("You")}\n{ending}"
-}
-
-pub fn reconnect(visitor: Visitor) {
-  close(visitor.name)
-  expect receive(visitor.name).starts_with("Shifts on the Nest")
 }
 
 fn Guestbook.act(edit self, actor: Visitor, deed: Deed) {

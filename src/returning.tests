@@ -2,7 +2,9 @@
 // compared with a log of what they had all been shown.
 import server/scenarios { wait, write_bytes }
 import ./game { Bird }
-import ./main { Place, Visitor, invitation, own_code, reconnect, send, with_server }
+import ./scene {
+  Place, Visitor, invitation, no_seat, own_code, reconnect, see_replay, send, with_server,
+}
 
 const again_line = "Type again for another season.\n"
 
@@ -66,7 +68,7 @@ fn Logbook.use_code(edit self, visitor: Visitor, at: Int) {
   code = copy @codes[at]
   reply = ask(visitor, code.line)
   if code.is_spent or @nests[code.place.nest].minutes_empty >= 15 {
-    expect reply == "No seat has that code.\n"
+    expect reply == no_seat
     return
   }
 
@@ -79,7 +81,7 @@ fn Logbook.use_code(edit self, visitor: Visitor, at: Int) {
   shown = ask(visitor, "look\n")
   own_replay = @nests[code.place.nest].own_replays.get(code.place.bird)
   if own_replay is some(replay) and shown != "{replay}{again_line}" {
-    expect reply.ends_with("\nType replay to see your last season.\n{shown}")
+    expect reply.ends_with("\n{see_replay}{shown}")
   } else {
     expect reply.ends_with(shown) and not reply.contains("Type replay")
   }

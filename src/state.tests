@@ -3,6 +3,7 @@ import ./game { Game }
 import ./instinct
 import ./rejection { explain }
 import ./samples
+import ./scene { code_label }
 import ./season { Step }
 import ./solver
 
@@ -543,8 +544,6 @@ test "the server moves just when it should, and is credited with just those move
   }
 }
 
-const code_label = "If you're cut off, come back with your own code: join "
-
 test "each season that begins shows a player their own code, which nobody else is ever shown" (
   acts: [(u8, Act, Bool); 40],
 ) {
@@ -570,7 +569,7 @@ test "each season that begins shows a player their own code, which nobody else i
       for owner, code in given { expect owner == seat or not mail.contains(code) }
 
       own = seat else continue
-      shown = mail.lines().filter_map(line => line.strip_prefix(code_label))
+      shown = mail.lines().filter_map(line => line.strip_prefix("{code_label}join "))
       expect shown.size == if renewed == own.nest or not given.has(own) { 1 } else { 0 }
       for code in shown {
         expect given.get_or_insert(own, code) == code and state.is_own_code(code)
