@@ -10,6 +10,34 @@ import ./scene {
 const too_many = "Too many deals and joins from your address. Try again in a minute.\n"
 const wrong_code = "join aaaa-aaaa-aaaa\n"
 
+test "guessing codes is slowed, and a season in play carries on" with scenarios {
+  with_server(() => {
+    _ = pair_up()
+    guessed = send("guesser", wrong_code.repeat(600))
+    expect guessed.count("No seat has that code.") == 598
+    expect send("guesser", "new\n").starts_with("Too many deals and joins")
+    expect send("ann", "sit\n").starts_with("You will sit")
+    wait(1m)
+    expect send("guesser", "new easy\n").starts_with("You are the female.")
+  })
+}
+
+test "practice shares an address's allowance with new and join" with scenarios {
+  with_server(() => {
+    _ = send("ann", wrong_code.repeat(599) + "practice easy\n")
+    expect send("ann", "look\n").contains("Hour 0 of 24.")
+    expect send("ann", "new\npractice\n").count("Too many deals and joins") == 2
+  })
+}
+
+test "log isn't counted with deals and joins" with scenarios {
+  with_server(() => {
+    _ = send("ann", "new easy\n")
+    expect send("ann", "log\n".repeat(601)) == "No moves yet.\n".repeat(601)
+    expect send("ann", "new easy\n").starts_with("You are the female.")
+  })
+}
+
 test "a player's own code works while a neighbor's wrong codes have spent the allowance"
     with scenarios {
   with_server(() => {

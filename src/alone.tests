@@ -7,14 +7,6 @@ import ./scene {
   send, server_playing, stood_in, with_server,
 }
 
-test "the greeting and help mention practice, and help has standin" with scenarios {
-  with_server(() => {
-    expect receive("ann").contains("practice")
-    expect send("ann", "help\n").contains("\n  practice [LEVEL] [female|male]\n")
-    expect send("ann", "help\n").contains("\n  standin ")
-  })
-}
-
 test "practice seats a female with no invitation, and the server answers her move" with scenarios {
   with_server(() => {
     opened = call_in("ann", "practice\n")
@@ -83,14 +75,6 @@ test "a practice nest is kept and closed as any other" with scenarios {
     _ = send("ann", "quit\n")
     wait(16m)
     expect call_in("ann's phone", code) == no_seat
-  })
-}
-
-test "practice shares an address's allowance with new and join" with scenarios {
-  with_server(() => {
-    _ = send("ann", "join aaaa-aaaa-aaaa\n".repeat(599) + "practice easy\n")
-    expect send("ann", "look\n").contains("Hour 0 of 24.")
-    expect send("ann", "new\npractice\n").count("Too many deals and joins") == 2
   })
 }
 

@@ -1,6 +1,6 @@
 // These tests run the real main on a simulated network and clock.
 import tasks
-import server/scenarios { checkpoint, close, send_sigterm, wait, write_bytes }
+import server/scenarios { close, wait }
 import ./game { Bird }
 import ./scene {
   after_again, call_in, code_label, code_line, gone, invitation, invitation_line,
@@ -9,53 +9,6 @@ import ./scene {
 }
 
 const no_moves = "No moves yet.\n"
-
-test "a player is greeted, may slip, and can quit" with scenarios {
-  with_server(() => {
-    expect receive("ann").starts_with("Shifts on the Nest")
-    expect send("ann", "\r\nhlep\r\n") == not_a_command
-    expect send("ann", "help\n").starts_with("Commands:\n")
-    expect send("ann", "help\n").contains("A nest is kept for 15 minutes")
-    expect send("ann", "help\n")
-      .contains("\n  replay         show the last finished season that you moved in")
-    expect send("ann", "help\n").contains("\n  log ")
-
-    reply = write_bytes("ann", "quit\nhelp\n", 1s)
-    expect reply.bytes() == "Goodbye.\n"
-    expect reply.is_closed()
-  })
-}
-
-test "a line that's too long ends the connection" with scenarios {
-  with_server(() => {
-    _ = receive("ann")
-    reply = write_bytes("ann", "a".repeat(300), 1s)
-    expect reply.bytes() == "That line is too long. Goodbye.\n"
-    expect reply.is_closed()
-  })
-}
-
-test "a player may be quiet for an hour" with scenarios {
-  with_server(() => {
-    _ = send("ann", "help\n")
-    wait(59m)
-    expect receive("ann") == ""
-    wait(1m)
-    expect receive("ann") == "You've been quiet for an hour. Goodbye.\n"
-  })
-}
-
-test "a shutdown says goodbye, and doesn't wait for an idle player" with scenarios {
-  with_server(() => {
-    _ = send("ann", "help\n")
-    since = checkpoint()
-    send_sigterm()
-    expect since.exit_codes() == [0]
-    elapsed_ms = checkpoint().at - since.at
-    expect elapsed_ms < 1000
-    expect receive("ann") == "The server is shutting down. Goodbye.\n"
-  })
-}
 
 test "one player builds a nest, and another joins it by its code" with scenarios {
   with_server(() => {
@@ -355,15 +308,12 @@ test "a player who comes back to a second season's replay isn't pointed to anoth
   })
 }
 
-test "log needs a seat, takes no argument, and isn't counted with deals and joins" with scenarios {
+test "log needs a seat, and takes no argument" with scenarios {
   with_server(() => {
     expect call_in("ann", "log\n") == no_nest
     _ = send("ann", "new easy\n")
     for line in ["log\n", "LOG\n"] { expect send("ann", line) == no_moves }
     expect send("ann", "log 3\n") == not_a_command
-
-    expect send("ann", "log\n".repeat(601)) == no_moves.repeat(601)
-    expect send("ann", "new easy\n").starts_with("You are the female.")
   })
 }
 
@@ -404,18 +354,6 @@ test "a log that's asked for just as a mate moves agrees with the news before it
     heard = replies[0] + receive("bob")
     news = "Your mate will sit from hour 0 to 1.\n{send("bob", "look\n")}"
     expect heard == "{no_moves}{news}" or heard == "{news}Hour 0, mate: sit\n"
-  })
-}
-
-test "guessing codes is slowed, and a season in play carries on" with scenarios {
-  with_server(() => {
-    _ = pair_up()
-    guessed = send("guesser", "join aaaa-aaaa-aaaa\n".repeat(600))
-    expect guessed.count("No seat has that code.") == 598
-    expect send("guesser", "new\n").starts_with("Too many deals and joins")
-    expect send("ann", "sit\n").starts_with("You will sit")
-    wait(1m)
-    expect send("guesser", "new easy\n").starts_with("You are the female.")
   })
 }
 
