@@ -4,11 +4,9 @@ import server/scenarios { close, wait }
 import ./game { Bird }
 import ./scene {
   after_again, call_in, code_label, code_line, gone, invitation, invitation_line,
-  neglect_eggs_together, no_nest, no_seat, not_a_command, own_code, pair_up, receive, see_replay,
-  send, with_server,
+  neglect_eggs_together, no_nest, no_seat, own_code, pair_up, receive, see_replay, send,
+  with_server,
 }
-
-const no_moves = "No moves yet.\n"
 
 test "one player builds a nest, and another joins it by its code" with scenarios {
   with_server(() => {
@@ -305,55 +303,6 @@ test "a player who comes back to a second season's replay isn't pointed to anoth
     _ = neglect_eggs_together()
     replay = send("ann", "look\n")
     expect call_in("ann's phone", anns_code) == "You are the female.\n{replay}"
-  })
-}
-
-test "log needs a seat, and takes no argument" with scenarios {
-  with_server(() => {
-    expect call_in("ann", "log\n") == no_nest
-    _ = send("ann", "new easy\n")
-    for line in ["log\n", "LOG\n"] { expect send("ann", line) == no_moves }
-    expect send("ann", "log 3\n") == not_a_command
-  })
-}
-
-test "log works on either bird's turn, on coming back, and until again" with scenarios {
-  with_server(() => {
-    (anns_code, _) = pair_up()
-    _ = send("ann", "leave\n")
-    _ = receive("bob")
-    boards = [send("ann", "look\n"), send("bob", "look\n")]
-    expect send("ann", "log\n") == "Hour 0, you: leave\n"
-    expect send("bob", "log\n") == "Hour 0, mate: leave\n"
-    expect boards == [send("ann", "look\n"), send("bob", "look\n")]
-
-    close("ann")
-    _ = send("bob", "abandon\n")
-    _ = call_in("ann", anns_code)
-    opening = "Hour 0, you: leave\nHour 0, mate: leave\n"
-    expect send("ann", "log\n") == opening
-
-    _ = neglect_eggs_together()
-    replay = send("ann", "look\n")
-    ended = send("ann", "log\n")
-    expect ended.starts_with(opening)
-    expect replay.contains("The eggs went cold at hour {ended.lines().size / 2}.")
-
-    _ = send("bob", "again\n")
-    _ = receive("ann")
-    for name in ["ann", "bob"] { expect send(name, "log\n") == no_moves }
-    expect send("ann", "replay\n") == after_again(replay)
-  })
-}
-
-test "a log that's asked for just as a mate moves agrees with the news before it" with scenarios {
-  with_server(() => {
-    _ = pair_up()
-    lines: List<(Text, Text)> = [("bob", "log\n"), ("ann", "sit\n")]
-    replies = simulate(only: [], () => tasks.map(lines, ((name, line)) => send(name, line)))
-    heard = replies[0] + receive("bob")
-    news = "Your mate will sit from hour 0 to 1.\n{send("bob", "look\n")}"
-    expect heard == "{no_moves}{news}" or heard == "{news}Hour 0, mate: sit\n"
   })
 }
 

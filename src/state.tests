@@ -5,14 +5,34 @@ import ./rejection { explain }
 import ./samples
 import ./scene { code_label }
 import ./season { Step }
-import ./solver
 
-// The ids that `paired` gives the two players.
-const ann = 1
-const bob = 2
+// The ids that `built` gives the two players.
+pub const ann = 1
+pub const bob = 2
+
+// Returns a state in which Ann has built a nest, and Bob is connected but has no seat.
+pub fn built(deal: Deal) -> State {
+  var state = State {}, tx = Tx.for_test()
+  _ = state.connect()
+  _ = state.connect()
+  state.open_nest(edit tx, ann, :easy, deal)
+  state
+}
+
+// Has Bob take up Ann's invitation.
+pub fn seat_bob(edit state: State) {
+  var tx = Tx.for_test()
+  state.join(edit tx, bob, copy state.code_for(state.seat_of(ann).mate()))
+}
+
+pub fn seated(deal: Deal) -> State {
+  var state = built(deal)
+  seat_bob(edit state)
+  state
+}
 
 // Returns a state with Ann and Bob at the start of the sample season, and nothing left to send.
-fn paired(setup: Setup = samples.setup()) -> State {
+pub fn paired(setup: Setup = samples.setup()) -> State {
   deal = Deal.checked(setup, samples.perfect) else panic("the sample schedule doesn't win")
   var state = seated(deal)
   _ = state.take_outbox(ann)
@@ -20,13 +40,14 @@ fn paired(setup: Setup = samples.setup()) -> State {
   state
 }
 
-fn seated(deal: Deal) -> State {
-  var state = State {}, tx = Tx.for_test()
-  _ = state.connect()
-  _ = state.connect()
-  state.open_nest(edit tx, ann, :easy, deal)
-  state.join(edit tx, bob, copy state.code_for(state.seat_of(ann).mate()))
-  state
+pub fn own_code_of(state: State, player: Int) -> Text { state.code_for(state.seat_of(player)) }
+
+// Returns a player's mail, without the lines that have random codes.
+pub fn heard_by(edit state: State, player: Int) -> List<Text> {
+  state.take_outbox(player).text
+    .lines()
+    .filter(line => not line.contains(": join "))
+    .map(line => copy line)
 }
 
 test "a nest lasts for 15 minutes after both players have left it, and then leaves nothing behind" {
@@ -82,7 +103,7 @@ test "at the limit, leaving one nest for the longest empty closes neither" {
   var state = State { max_empty_nests: 1 }, tx = Tx.for_test()
   (player, codes) = state.add_builder(edit tx)
   state.open_nest(edit tx, player, :easy, samples.deal())
-  second_code = copy state.code_for(state.seat_of(player))
+  second_code = own_code_of(state, player)
   expect state.join(edit tx, player, codes[0]) succeeds
   expect state.join(edit tx, player, second_code) succeeds
 }
@@ -138,14 +159,6 @@ fn better_hand(hand: Hand, is_lucky: Bool) -> Hand {
   Hand { hunger: 0, meal: 10, trips }
 }
 
-// Returns a player's mail, without the lines that have random codes.
-fn State.heard_by(edit self, player: Int) -> List<Text> {
-  @take_outbox(player).text
-    .lines()
-    .filter(line => not line.contains(": join "))
-    .map(line => copy line)
-}
-
 test "in either seat of a dealt season, a player is told the same whatever their mate holds" (
   level: Level,
   seed: Int,
@@ -171,10 +184,10 @@ test "in either seat of a dealt season, a player is told the same whatever their
       }
     }
 
-    expect states[0].heard_by(listener) == states[1].heard_by(listener)
+    expect heard_by(edit states[0], listener) == heard_by(edit states[1], listener)
 
     // The player comes back on a new connection before each move.
-    returning = states.map(state => copy state.code_for(state.seat_of(listener)))
+    returning = states.map(state => own_code_of(state, listener))
     for at, edit state in states {
       listener = state.connect()
       state.join(edit tx, listener, returning[at])
@@ -193,7 +206,7 @@ test "in either seat of a dealt season, a player is told the same whatever their
     })
 
     is_revealed = has_other_catch_landed or season.game.outcome() is not none
-    expect (states[0].heard_by(listener) != states[1].heard_by(listener)) == is_revealed
+    expect (heard_by(edit states[0], listener) != heard_by(edit states[1], listener)) == is_revealed
     if is_revealed { return }
   }
 }
@@ -343,7 +356,7 @@ test "a practice season that goes cold cuts the server's run short" {
 
 test "a mate's move breaks a stand-in's run, but a visit doesn't" {
   var state = seated(dealer.deal(:easy, 16)), tx = Tx.for_test()
-  code = copy state.code_for(state.seat_of(bob))
+  code = own_code_of(state, bob)
   state.play(edit tx, ann, :feed)
   state.play(edit tx, bob, :fish(3))
 
@@ -355,7 +368,8 @@ test "a mate's move breaks a stand-in's run, but a visit doesn't" {
     state.play_each(edit tx, ann, her_moves)
     male = state.connect()
     state.join(edit tx, male, code)
-    expect state.heard_by(male).has("The server stood in for you.") == not her_moves.is_empty()
+    expect heard_by(edit state, male).has("The server stood in for you.")
+      == not her_moves.is_empty()
   }
 
   state.play(edit tx, ann, :fish(3))
@@ -373,96 +387,6 @@ test "a mate's move breaks a stand-in's run, but a visit doesn't" {
   state.play(edit tx, ann, :sit)
   state.stand_in(edit tx, ann)
   expect state.servers_runs(ann) == runs
-}
-
-// An easy season with the hands that the log's tests need.
-fn easy_deal() -> Deal {
-  trips = List.filled_by(4, i => Trip { hours: i + 2, fish: (i + 2) / 2 })
-  setup = Setup {
-    forecast: [:sun, :sun, :rain, :sun],
-    warmth: 8,
-    fish: 2,
-    female: Hand { hunger: 4, meal: 4, trips },
-    male: Hand { hunger: 3, meal: 4, trips },
-  }
-
-  schedule = solver.find_schedule(setup) else panic("the season can't be won")
-  Deal.checked(setup, schedule) else panic("the schedule doesn't win")
-}
-
-test "the log has each move that was made, and is the same on coming back" {
-  var state = State {}, tx = Tx.for_test()
-  _ = state.connect()
-  _ = state.connect()
-  state.open_nest(edit tx, ann, :easy, easy_deal())
-  seat = state.seat_of(ann)
-  state.play(edit tx, ann, :fish(4))
-  expect state.log(ann) == "Hour 0, you: fish 4, catch 2"
-
-  state.join(edit tx, bob, copy state.code_for(seat.mate()))
-  expect state.log(bob) == "Hour 0, mate: fish 4"
-  state.play(edit tx, bob, :sit, times: 4)
-  expect state.log(bob) == """
-    Hour 0, mate: fish 4, catch 2
-    Hour 0, you: sit
-    Hour 1, you: sit
-    Hour 2, you: sit
-    Hour 3, you: sit
-    """
-
-  expect state.play(edit tx, ann, :fish(9)) fails :illegal(:no_such_trip)
-  state.play(edit tx, ann, :feed)
-  state.play(edit tx, bob, :leave)
-  hers = """
-    Hour 0, you: fish 4, catch 2
-    Hour 0, mate: sit
-    Hour 1, mate: sit
-    Hour 2, mate: sit
-    Hour 3, mate: sit
-    Hour 4, you: feed
-    Hour 4, mate: leave
-    """
-  expect state.log(ann) == hers
-
-  state.disconnect(edit tx, ann)
-  returned = state.connect()
-  state.join(edit tx, returned, copy state.code_for(seat))
-  expect state.log(returned) == hers
-}
-
-test "the log lists a stand-in's move under the bird that it played" {
-  var state = State {}, tx = Tx.for_test()
-  _ = state.connect()
-  _ = state.connect()
-  state.open_nest(edit tx, ann, :easy, easy_deal())
-  state.play(edit tx, ann, :sit)
-  state.stand_in(edit tx, ann)
-  state.join(edit tx, bob, copy state.code_for(state.seat_of(ann).mate()))
-  expect state.log(bob) == "Hour 0, mate: sit\nHour 0, you: feed"
-}
-
-test "the log has the catch of a trip that the cold cut short, until again" {
-  var state = paired(), tx = Tx.for_test()
-  for _ in 0..6 {
-    state.play(edit tx, ann, :sit)
-    state.play(edit tx, bob, :leave)
-  }
-
-  state.play(edit tx, ann, :sit)
-  state.play(edit tx, bob, :fish(5))
-  state.play(edit tx, ann, :leave)
-  expect state.log(ann).ends_with("\nHour 6, mate: fish 5\nHour 7, you: leave")
-
-  state.play(edit tx, ann, :leave)
-  expect state.log(bob)
-    .ends_with("\nHour 6, you: fish 5, catch 3\nHour 7, mate: leave\nHour 8, mate: leave")
-  expect state.log(ann).contains("\nHour 6, mate: fish 5, catch 3\n")
-
-  state.play_again(edit tx, bob, :easy, samples.deal())
-  for player in [ann, bob] {
-    expect state.log(player) == "No moves yet."
-    expect state.last_replay(player).contains("The eggs went cold at hour 9.")
-  }
 }
 
 type Act = visit(Visit) | join(code: u8) | practice(Bird) | standin | move(Move) | play_on | again
@@ -517,7 +441,7 @@ test "the server moves just when it should, and is credited with just those move
   for (who, act) in acts {
     state.act(edit ledgers, edit players[who % 2], act) catch _ {}
     for player in players {
-      mail = state.heard_by(player)
+      mail = heard_by(edit state, player)
       seat = state.players.at(player).seat else continue
       edit ledger = ledgers.get_or_insert(seat.nest, Ledger {})
       is_relieving = ledger.server == seat.bird
