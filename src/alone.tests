@@ -2,9 +2,9 @@
 import tasks
 import server/scenarios { close, wait }
 import ./scene {
-  after_again, call_in, code_line, gone, invitation, invitation_line, neglect_eggs_alone,
-  neglect_eggs_together, no_nest, no_seat, not_a_command, own_code, pair_up, receive, see_replay,
-  send, server_playing, stood_in, with_server,
+  call_in, code_line, gone, invitation, invitation_line, neglect_eggs_alone, neglect_eggs_together,
+  no_nest, not_a_command, own_code, pair_up, receive, see_replay, send, server_playing, stood_in,
+  with_server,
 }
 
 test "practice seats a female with no invitation, and the server answers her move" with scenarios {
@@ -61,20 +61,6 @@ test "again shows a player in practice their code" with scenarios {
     _ = neglect_eggs_alone("ann")
     expect send("ann", "again\n")
       == "A new easy season begins.\n{code_line(opened)}{send("ann", "look\n")}"
-  })
-}
-
-test "a practice nest is kept and closed as any other" with scenarios {
-  with_server(() => {
-    code = own_code(send("ann", "practice\n"))
-    _ = send("ann", "sit\n")
-    board = send("ann", "look\n")
-    close("ann")
-    wait(14m)
-    expect call_in("ann", code) == "You are the female.\n{server_playing}{board}"
-    _ = send("ann", "quit\n")
-    wait(16m)
-    expect call_in("ann's phone", code) == no_seat
   })
 }
 
@@ -191,69 +177,5 @@ test "a mate who comes back just as a stand-in is asked for has the seat either 
     expect replies[1].contains(stood_in) == has_server_moved
     expect replies[1].contains("Your move: ") != has_server_moved
     expect not send("ann", "leave\n".repeat(8)).contains("Your mate will ")
-  })
-}
-
-// Bob makes one move and is cut off. Ann finishes that season with a stand-in, and then plays more
-// with one. Returns Bob's code, and the replays that Ann saw.
-fn play_on_without_bob(seasons: Int) -> (Text, List<Text>) {
-  (_, bobs_code) = pair_up()
-  _ = send("ann", "sit\n")
-  expect send("bob", "leave\n").contains("You will leave")
-  close("bob")
-  _ = receive("ann")
-  replays = List.filled_by(seasons, at => {
-    _ = send("ann", if at == 0 { "standin\n" } else { "again\nstandin\n" })
-    neglect_eggs_alone("ann")
-  })
-
-  (bobs_code, replays)
-}
-
-test "replay shows the season that I moved in, though my mate has finished another" with scenarios {
-  with_server(() => {
-    (bobs_code, replays) = play_on_without_bob(2)
-    returned = call_in("bob", bobs_code)
-    expect send("bob", "replay\n")
-      == replays[0].replace("Type again for another season.", "Type look to see the latest season.")
-    expect returned == "You are the male.\n{stood_in}{see_replay}{replays[1]}"
-    _ = receive("ann")
-    for line in ["replay\n", "look\n"] { expect send("ann", line) == replays[1] }
-  })
-}
-
-test "my season is kept through any number of others, until I finish a newer one" with scenarios {
-  with_server(() => {
-    (bobs_code, replays) = play_on_without_bob(3)
-    _ = send("ann", "again\n")
-    returned = call_in("bob", bobs_code)
-    expect returned == "You are the male.\n{see_replay}{send("bob", "look\n")}"
-    expect send("bob", "replay\n") == after_again(replays[0])
-    _ = receive("ann")
-    expect send("ann", "replay\n") == after_again(replays[2])
-
-    _ = send("ann", "leave\n")
-    expect send("bob", "leave\n").contains("You will leave")
-    expect send("bob", "replay\n") == after_again(replays[0])
-
-    _ = receive("ann")
-    _ = neglect_eggs_together()
-    for name in ["ann", "bob"] {
-      _ = receive(name)
-      shown = send(name, "look\n")
-      expect shown.contains("| COLD") and send(name, "replay\n") == shown
-    }
-  })
-}
-
-test "a mate who has never moved gets the last replay, but isn't told that it's his"
-    with scenarios {
-  with_server(() => {
-    opened = send("ann", "new easy\nstandin\n")
-    replay = neglect_eggs_alone("ann")
-    _ = send("ann", "again\n")
-    joined = call_in("bob", invitation(opened))
-    expect joined == "You are the male.\n{code_line(joined)}{send("bob", "look\n")}"
-    expect send("bob", "replay\n") == after_again(replay)
   })
 }

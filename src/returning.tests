@@ -1,195 +1,151 @@
-// Players come, go, play and wait at random on the real main. What each finds on coming back is
-// compared with a log of what they had all been shown.
-import server/scenarios { wait, write_bytes }
+// Coming back to a seat by its code, for as long as the nest is kept.
+import tasks
+import server/scenarios { close, wait }
 import ./game { Bird }
+import ./logbook { Event, Logbook }
 import ./scene {
-  Place, Visitor, invitation, no_seat, own_code, reconnect, see_replay, send, with_server,
+  Visitor, call_in, code_line, gone, invitation, invitation_line, neglect_eggs_together, no_seat,
+  own_code, pair_up, receive, send, server_playing, with_server,
 }
 
-const again_line = "Type again for another season.\n"
+test "a player who is cut off comes back to the same hand by their own code" with scenarios {
+  with_server(() => {
+    invited = invitation(send("ann", "new easy\n"))
+    come_back = own_code(send("bob", invited))
+    expect not send("ann", "sit\n").contains(come_back)
+    _ = receive("bob")
+    board = send("bob", "look\n")
 
-type Minutes = Int where 1 <= it <= 16
-type Exit = quit | flood | hang_up
+    close("bob")
+    expect receive("ann") == gone
+    expect send("ann's spy", invited).ends_with(no_seat)
+    expect send("bob", come_back).ends_with("You are the male.\n{board}")
 
-type Event =
-  | build
-  | use_own_code
-  | use_any_code(which: u8)
-  | go(Exit)
-  | all_go(Exit, Minutes)
-  | wait(Minutes)
-  | move
-  | standin
-  | finish
-  | again
-
-data LoggedCode { line: Text, place: Place, is_invitation: Bool, is_spent: Bool = false }
-
-// Replays are as `look` gave them, without their last line.
-data LoggedNest {
-  minutes_empty: Int = 0,
-  shown: Map<Bird, Text> = Map(),        // what `look` has given since the last move or deal
-  movers: Set<Bird> = Set(),             // whose players have typed a move in the latest season
-  replay: Text? = none,                  // of the last season that finished
-  own_replays: Map<Bird, Text> = Map(),  // of the last that finished with a move of that player's
+    // This time the old connection is still open.
+    expect send("bob's phone", come_back).ends_with(board)
+    expect receive("bob") == "Another connection has taken your seat, using your code.\n"
+    expect send("bob", "leave\n").starts_with("You have no nest")
+    close("bob")
+    expect send("bob's phone", "leave\n").starts_with("You will leave")
+  })
 }
 
-// A Place's nest is an index in `nests`.
-data Logbook {
-  nests: List<LoggedNest> = [],
-  codes: List<LoggedCode> = [],
-  places: Map<Visitor, Place> = Map(),
-  own_codes: Map<Visitor, Int> = Map(),  // each one's latest, as an index in `codes`
+test "a player who comes back is told if their mate went in the meantime" with scenarios {
+  with_server(() => {
+    opened = send("ann", "new easy\n")
+    _ = send("bob", invitation(opened))
+    _ = send("ann", "sit\n")
+
+    // Ann's connection has died unnoticed, so she never reads that Bob has gone.
+    _ = send("bob", "quit\n")
+    returned = send("ann's phone", own_code(opened))
+    expect returned.contains("You are the female.\n{gone}")
+    expect returned.ends_with("Waiting for your mate.\n")
+  })
 }
 
-// Returns the reply to a line, without any mail that came before it. It's quick enough that the
-// drawn events' talk takes under a minute, so the log can count time by its waits alone.
-fn ask(visitor: Visitor, line: Str) -> Text {
-  _ = write_bytes(visitor.name, "", 10ms)
-  send(visitor.name, line)
+test "a builder who is cut off alone gets her seat, invitation and board back" with scenarios {
+  with_server(() => {
+    opened = send("ann", "new easy\n")
+    _ = send("ann", "sit\n")
+    board = send("ann", "look\n")
+    close("ann")
+    wait(14m)
+    expect call_in("ann", own_code(opened))
+      == "You are the female.\n{invitation_line(opened)}{board}"
+  })
 }
 
-fn Logbook.note_own_code(edit self, visitor: Visitor, place: Place, reply: Str) {
-  @own_codes[visitor] = @codes.size
-  @codes.push(LoggedCode { line: own_code(reply), place, is_invitation: false })
+test "an invitation to an empty nest works once" with scenarios {
+  with_server(() => {
+    opened = send("ann", "new easy\n")
+    _ = send("ann", "sit\n")
+    close("ann")
+    wait(14m)
+    joined = call_in("bob", invitation(opened))
+    expect joined == "You are the male.\n{code_line(joined)}{gone}{send("bob", "look\n")}"
+    expect send("bob", "leave\n").starts_with("You will leave")
+
+    expect call_in("ann", own_code(opened)).starts_with("You are the female.\n\nhour ")
+    expect receive("bob") == "Your mate is here.\n"
+    expect call_in("cy", invitation(opened)) == no_seat
+  })
 }
 
-fn Logbook.build(edit self, visitor: Visitor) {
-  reply = ask(visitor, "new easy\n")
-  place = Place { nest: @nests.size, bird: :female }
-  @nests.push(LoggedNest {})
-  @places[visitor] = place
-  @note_own_code(visitor, place, reply)
-  mate = Place { ..place, bird: :male }
-  @codes.push(LoggedCode { line: invitation(reply), place: mate, is_invitation: true })
+test "the 15 minutes start afresh each time that a nest empties" with scenarios {
+  with_server(() => {
+    (anns_code, bobs_code) = pair_up()
+    _ = send("ann", "sit\n")
+    close("ann")
+    close("bob")
+    wait(14m)
+    expect call_in("ann", anns_code).starts_with("You are the female.\n{gone}")
+    _ = send("ann", "quit\n")
+    wait(14m)
+    expect call_in("bob", bobs_code).starts_with("You are the male.\n{gone}")
+    close("bob")
+    wait(16m)
+    expect call_in("cy", anns_code) == no_seat and send("cy", bobs_code) == no_seat
+  })
 }
 
-fn Logbook.use_code(edit self, visitor: Visitor, at: Int) {
-  code = copy @codes[at]
-  reply = ask(visitor, code.line)
-  if code.is_spent or @nests[code.place.nest].minutes_empty >= 15 {
-    expect reply == no_seat
-    return
-  }
-
-  if @places.get(visitor)?.nest == code.place.nest {
-    expect reply == "You're already at that nest.\n"
-    return
-  }
-
-  expect reply.cut('\n').0 == "You are the {code.place.bird.name}."
-  shown = ask(visitor, "look\n")
-  own_replay = @nests[code.place.nest].own_replays.get(code.place.bird)
-  if own_replay is some(replay) and shown != "{replay}{again_line}" {
-    expect reply.ends_with("\n{see_replay}{shown}")
-  } else {
-    expect reply.ends_with(shown) and not reply.contains("Type replay")
-  }
-
-  @places.retain((_, place) => place != code.place)
-  @places[visitor] = code.place
-  @nests[code.place.nest].minutes_empty = 0
-  if code.is_invitation {
-    @codes[at].is_spent = true
-    @note_own_code(visitor, code.place, reply)
-  }
+test "a nest stays open for a player who has come back" with scenarios {
+  with_server(() => {
+    opened = send("ann", "new easy\n")
+    close("ann")
+    wait(1m)
+    _ = call_in("ann", own_code(opened))
+    wait(20m)
+    board = send("ann", "look\n")
+    expect board.starts_with("\nhour ") and opened.ends_with(board)
+    expect call_in("bob", invitation(opened)).starts_with("You are the male.")
+  })
 }
 
-fn Logbook.go(edit self, visitor: Visitor, exit: Exit) {
-  match exit {
-    :quit => _ = ask(visitor, "quit\n")
-    :flood => _ = ask(visitor, "a".repeat(300))
-    :hang_up => {}
-  }
-
-  reconnect(visitor)
-  @places.swap_remove(visitor)
+test "a replay is kept for just 15 minutes after a quiet pair are hung up on" with scenarios {
+  is_late = each(false, true)
+  with_server(() => {
+    (anns_code, _) = pair_up()
+    _ = neglect_eggs_together()
+    replay = send("ann", "look\n")
+    wait(1h + if is_late { 15m + 1s } else { 15m - 1s })
+    expect call_in("ann's phone", anns_code)
+      == if is_late { no_seat } else { "You are the female.\n{gone}{replay}" }
+  })
 }
 
-fn Logbook.wait(edit self, minutes: Minutes) {
-  wait(1m * minutes)
-  for number, edit nest in @nests {
-    if not @places.any((_, place) => place.nest == number) { nest.minutes_empty += minutes }
-  }
+test "a practice nest is kept and closed as any other" with scenarios {
+  with_server(() => {
+    code = own_code(send("ann", "practice\n"))
+    _ = send("ann", "sit\n")
+    board = send("ann", "look\n")
+    close("ann")
+    wait(14m)
+    expect call_in("ann", code) == "You are the female.\n{server_playing}{board}"
+    _ = send("ann", "quit\n")
+    wait(16m)
+    expect call_in("ann's phone", code) == no_seat
+  })
 }
 
-// Returns whether the line made a move, or began a season or a stand-in.
-fn Logbook.play(edit self, visitor: Visitor, line: Str) -> Bool {
-  place = copy (@places.get(visitor) else return false)
-  reply = ask(visitor, line)
-  edit nest = @nests[place.nest]
-  if reply.starts_with("You will ") { nest.movers.add(place.bird) }
-  if reply.starts_with("A new ") { nest.movers.clear() }
-  has_played =
-    ["You will ", "A new ", "The server is playing "].any(start => reply.starts_with(start))
-  if has_played { nest.shown.clear() }
-  has_played
-}
-
-// Calls somebody to the other seat if it's empty, and lets the eggs go cold.
-fn Logbook.finish(edit self, visitor: Visitor) {
-  place = @places.get(visitor) else return
-  other = Place { ..place, bird: place.bird.mate() }
-  seated = Visitor.all.first_where(each => @places.get(each) == other)
-  mate = seated else Visitor.all[(Int(visitor) + 1) % Visitor.all.size]
-  if seated is none {
-    @use_code(mate, @codes.find_last_where(code => code.place == other) else panic("no code"))
-  }
-
-  while [visitor, mate].count(bird => @play(bird, "leave\n")) > 0 {}
-}
-
-fn Logbook.act(edit self, visitor: Visitor, event: Event) {
-  match event {
-    :build => @build(visitor)
-    :use_own_code => if @own_codes.get(visitor) is some(at) { @use_code(visitor, at) }
-    :use_any_code(which) => @use_code(visitor, which % @codes.size)
-    :go(exit) => @go(visitor, exit)
-    :all_go(exit, minutes) => {
-      for seated in @places.keys() { @go(seated, exit) }
-      @wait(minutes)
+test "a pair who come back at once, as their nest is due to close, keep any seat that they get"
+    with scenarios {
+  lateness = each(-1s, -1ms, 0s, 1ms, 1s)
+  with_server(() => {
+    (anns_code, bobs_code) = pair_up()
+    for at in 0..2 { _ = receive("phone-{at}") }
+    close("ann")
+    close("bob")
+    wait(15m + lateness)
+    codes = [anns_code, bobs_code]
+    replies = simulate(only: [], () => tasks.map_index(2, at => send("phone-{at}", codes[at])))
+    wait(20m)
+    for at, reply in replies {
+      is_seated = reply.starts_with("You are the {Bird.all[at].name}.")
+      expect if is_seated { lateness < 1s } else { reply == no_seat and lateness > -1s }
+      expect send("phone-{at}", "look\n").contains("Hour 0 of 24.") == is_seated
     }
-    :wait(minutes) => @wait(minutes)
-    :move => _ = @play(visitor, "leave\n")
-    :standin => _ = @play(visitor, "standin\n")
-    :finish => @finish(visitor)
-    :again => _ = @play(visitor, "again\n")
-  }
-
-  for each in Visitor.all { @look(each) }
-}
-
-fn Logbook.look(edit self, visitor: Visitor) {
-  shown = ask(visitor, "look\n")
-  replayed = ask(visitor, "replay\n")
-  place = @places.get(visitor) else {
-    expect shown.starts_with("You have no nest yet.") and replayed == shown
-    return
-  }
-
-  expect shown.starts_with("\n")
-  edit nest = @nests[place.nest]
-  if nest.shown.get(place.bird) is some(earlier) { expect shown == earlier }
-  nest.shown[place.bird] = shown
-
-  latest = shown.strip_suffix(again_line)
-  if latest is some(replay) {
-    nest.replay = replay
-    for bird in nest.movers { nest.own_replays[bird] = replay }
-  }
-
-  due = (nest.own_replays.get(place.bird) else nest.replay) else {
-    expect replayed == "No season has finished at this nest yet.\n"
-    return
-  }
-
-  if latest == due {
-    expect replayed == shown
-  } else if latest is none {
-    expect replayed == "{due}Type look to see the season under way.\n"
-  } else {
-    expect replayed == "{due}Type look to see the latest season.\n"
-  }
+  })
 }
 
 test "a code leads to its seat and last replay, until the nest has stood empty for 15 minutes" (
@@ -198,55 +154,12 @@ test "a code leads to its seat and last replay, until the nest has stood empty f
   set_time_limit(120s)
   earlier_seasons = each(0..3)
   with_server(() => {
-    var logbook = Logbook {}
-    logbook.act(:ann, :build)
-    logbook.act(:bob, :use_any_code(1))
+    var logbook = Logbook.paired()
     for _ in 0..earlier_seasons {
       logbook.act(:ann, :finish)
       logbook.act(:bob, :again)
     }
 
     for (visitor, event) in events { logbook.act(visitor, event) }
-  })
-}
-
-// The test above seldom stays at one nest for long. In the next, a pair do, and either may play on
-// without the other.
-type Seasons = Int where 1 <= it <= 3
-type Turn = hang_up | move | standin | finish | finish_alone(Seasons) | again
-
-// Cuts off the mate, and lets the eggs go cold beside a stand-in, in this season or else the next.
-fn Logbook.finish_alone(edit self, visitor: Visitor) {
-  place = @places.get(visitor) else return
-  other = Place { ..place, bird: place.bird.mate() }
-  if Visitor.all.first_where(each => @places.get(each) == other) is some(mate) {
-    @go(mate, :hang_up)
-  }
-
-  for line in ["again\n", "standin\n"] { _ = @play(visitor, line) }
-  while @play(visitor, "leave\n") {}
-  @look(visitor)
-}
-
-test "replay shows each player the last finished season that they moved in, whatever follows it" (
-  turns: [(Bird, Turn); 12],
-) with scenarios {
-  set_time_limit(120s)
-  with_server(() => {
-    var logbook = Logbook {}
-    logbook.act(:ann, :build)
-    logbook.act(:bob, :use_any_code(1))
-    for (bird, turn) in turns {
-      visitor: Visitor = if bird is :female { :ann } else { :bob }
-      logbook.act(visitor, :use_own_code)
-      match turn {
-        :hang_up => logbook.act(visitor, :go(:hang_up))
-        :move => logbook.act(visitor, :move)
-        :standin => logbook.act(visitor, :standin)
-        :finish => logbook.act(visitor, :finish)
-        :finish_alone(seasons) => for _ in 0..seasons { logbook.finish_alone(visitor) }
-        :again => logbook.act(visitor, :again)
-      }
-    }
   })
 }
