@@ -55,15 +55,6 @@ test "a male in practice gets his board before the server opens each season" wit
   })
 }
 
-test "again shows a player in practice their code" with scenarios {
-  with_server(() => {
-    opened = send("ann", "practice easy\n")
-    _ = neglect_eggs_alone("ann")
-    expect send("ann", "again\n")
-      == "A new easy season begins.\n{code_line(opened)}{send("ann", "look\n")}"
-  })
-}
-
 test "an invitation ends a stand-in, whose moves stand" with scenarios {
   with_server(() => {
     opened = send("ann", "new easy\nsit\n")

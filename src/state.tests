@@ -1,8 +1,6 @@
 import ./cards { Setup }
 import ./instinct
-import ./rejection { explain }
 import ./samples
-import ./scene { code_label }
 import ./season { Step }
 
 // The ids that `built` gives the two players.
@@ -115,23 +113,6 @@ test "a player who doesn't read is dropped, and their outbox stops growing" {
   expect outbox.text.ends_with("You fell too far behind. Goodbye.\n")
 }
 
-test "a long sit stops when the turn passes, or when the bird is too hungry" {
-  var state = paired(), tx = Tx.for_test()
-  state.play(edit tx, ann, :sit, times: 5)
-  expect state.take_outbox(ann).text == "You will sit from hour 0 to 1.\nWaiting for your mate.\n"
-
-  state.play(edit tx, bob, :fish(5))
-  state.play(edit tx, ann, :sit, times: 2)
-  state.play(edit tx, ann, :sit, times: Int.max_value())
-  told = state.take_outbox(bob).text
-  expect told.contains("sit from hour 1 to 3.") and told.contains("sit from hour 3 to 6.")
-
-  state = paired()
-  state.play(edit tx, ann, :fish(7))
-  state.play(edit tx, bob, :sit, times: 7)
-  expect state.take_outbox(bob).text.contains("You will sit from hour 0 to 6.")
-}
-
 type Visit = reconnect | open | join(code: u8) | leave
 
 fn State.pay_visit(edit self, edit tx: Tx, edit player: Int, visit: Visit) {
@@ -223,23 +204,6 @@ test "a player can always tell from their own mail whether their mate is there" 
     }
   }
 }
-
-test "a refused move is explained in its own words, and tells nobody else" {
-  var state = paired(), tx = Tx.for_test()
-  state.play(edit tx, ann, :sit)
-  _ = state.take_outbox(ann)
-  (move, words) = each(
-    (Move.sit, "Your mate is already on the eggs."),
-    (Move.feed, "There's no fish in the nest."),
-    (Move.fish(2), "You hold no trip of that length."),
-    (Move.fish(7), "You're too hungry to last that long."),
-  )
-
-  expect state.play(edit tx, bob, move) fails rejection and explain(rejection) == words
-  expect not state.has_output(ann)
-}
-
-expect explain(:illegal(:back_too_late)) == "That trip would run past the end of the season."
 
 fn State.play_each(edit self, edit tx: Tx, player: Int, moves: [Move]) {
   for move in moves { @play(edit tx, player, move) }
@@ -385,41 +349,6 @@ test "the server moves just when it should, and is credited with just those move
       ledger.steps_seen = season.steps.size
       expect season.server_steps == ledger.server_steps
       expect ledger.server is none or season.game.turn() != ledger.server
-    }
-  }
-}
-
-test "each season that begins shows a player their own code, which nobody else is ever shown" (
-  acts: [(u8, Act, Bool); 40],
-) {
-  set_time_limit(120s)
-  var state = State {}, ledgers = Map<NestId, Ledger>(), given = Map<Seat, Text>()
-  var players = [state.connect(), state.connect(), state.connect()]
-  for (who, act, is_played_out) in acts {
-    var renewed: NestId? = none
-    {
-      state.act(edit ledgers, edit players[who % 3], act)
-      if act is :again { renewed = state.seat_of(players[who % 3]).nest }
-    } catch _ {}
-
-    for _ in 0..if is_played_out { 5 } else { 0 } {
-      for edit player in players {
-        state.act(edit ledgers, edit player, :move(:leave)) catch _ {}
-      }
-    }
-
-    for player in players {
-      mail = state.take_outbox(player).text
-      seat = state.players.at(player).seat
-      for owner, code in given { expect owner == seat or not mail.contains(code) }
-
-      own = seat else continue
-      shown = mail.lines().filter_map(line => line.strip_prefix("{code_label}join "))
-      expect shown.size == if renewed == own.nest or not given.has(own) { 1 } else { 0 }
-      for code in shown {
-        expect given.get_or_insert(own, code) == code and state.is_own_code(code)
-        expect state.codes.at(code).seat == own
-      }
     }
   }
 }

@@ -1,9 +1,9 @@
-// These tests run the real main on a simulated network and clock.
-import tasks
+// Invitations and own codes: what they look like, and who is shown them. returning.tests has coming
+// back by one.
 import server/scenarios { close }
 import ./scene {
-  call_in, code_label, gone, invitation, neglect_eggs_together, no_nest, no_seat, own_code, pair_up,
-  receive, see_replay, send, with_server,
+  call_in, code_label, code_line, gone, invitation, neglect_eggs_alone, neglect_eggs_together,
+  no_nest, no_seat, own_code, pair_up, receive, see_replay, send, with_server,
 }
 
 test "one player builds a nest, and another joins it by its code" with scenarios {
@@ -43,38 +43,6 @@ test "of players who take up an invitation at once, only one gets the seat" with
   })
 }
 
-test "moves sent at once are taken in the clock's order or refused" with scenarios {
-  with_server(() => {
-    _ = pair_up()
-    names: List<Text> = ["bob", "ann"]
-    replies = simulate(only: [], () => tasks.map(names, name => send(name, "sit\nsit\n")))
-    expect replies.map(reply => reply.count("You will sit")) == [0, 1]
-  })
-}
-
-test "a season ends with the same replay for both" with scenarios {
-  with_server(() => {
-    _ = pair_up()
-    (told_ann, told_bob) = neglect_eggs_together()
-    replay = send("ann", "look\n")
-    expect replay.contains("| COLD") and replay.contains("| HATCHED")
-    expect told_ann.ends_with(replay) and told_bob.ends_with(replay)
-    expect send("ann", "sit\n") == "The season is over.\n"
-  })
-}
-
-test "again keeps the level unless it names one, and never interrupts a season" with scenarios {
-  with_server(() => {
-    _ = pair_up()
-    expect send("bob", "again\n") == "A season is under way. Type look to see it.\n"
-    for line in ["again hard\n", "again\n"] {
-      _ = neglect_eggs_together()
-      expect send("bob", line).starts_with("A new hard season begins.")
-      expect receive("ann").contains("Hour 0 of 36.")
-    }
-  })
-}
-
 test "again shows each player the code that they were first given" with scenarios {
   with_server(() => {
     (anns_code, bobs_code) = pair_up()
@@ -91,28 +59,46 @@ test "again shows each player the code that they were first given" with scenario
   })
 }
 
-test "a move that's half typed as a mate's again arrives is played in the new season"
-    with scenarios {
+test "again shows a player in practice their code" with scenarios {
   with_server(() => {
-    _ = pair_up()
-    _ = neglect_eggs_together()
-    expect send("ann", "lea") == ""
-    _ = send("bob", "again\n")
-    expect send("ann", "ve\n").contains("You will leave")
-    expect send("ann", "log\n") == "Hour 0, you: leave\n"
+    opened = send("ann", "practice easy\n")
+    _ = neglect_eggs_alone("ann")
+    expect send("ann", "again\n")
+      == "A new easy season begins.\n{code_line(opened)}{send("ann", "look\n")}"
   })
 }
 
-test "if both ask for another season at once, they get one" with scenarios {
-  with_server(() => {
-    _ = pair_up()
-    _ = neglect_eggs_together()
-    names: List<Text> = ["ann", "bob"]
-    replies = simulate(only: [], () => tasks.map(names, name => send(name, "again\n")))
-    for at, name in names {
-      expect (replies[at] + receive(name)).count("A new easy season begins.") == 1
+test "each season that begins shows a player their own code, which nobody else is ever shown" (
+  acts: [(u8, Act, Bool); 40],
+) {
+  set_time_limit(120s)
+  var state = State {}, ledgers = Map<NestId, Ledger>(), given = Map<Seat, Text>()
+  var players = [state.connect(), state.connect(), state.connect()]
+  for (who, act, is_played_out) in acts {
+    var renewed: NestId? = none
+    {
+      state.act(edit ledgers, edit players[who % 3], act)
+      if act is :again { renewed = state.seat_of(players[who % 3]).nest }
+    } catch _ {}
+
+    for _ in 0..if is_played_out { 5 } else { 0 } {
+      for edit player in players {
+        state.act(edit ledgers, edit player, :move(:leave)) catch _ {}
+      }
     }
-  })
-}
 
-// The rest of this file checks all that one connection can make any other hear.
+    for player in players {
+      mail = state.take_outbox(player).text
+      seat = state.players.at(player).seat
+      for owner, code in given { expect owner == seat or not mail.contains(code) }
+
+      own = seat else continue
+      shown = mail.lines().filter_map(line => line.strip_prefix("{code_label}join "))
+      expect shown.size == if renewed == own.nest or not given.has(own) { 1 } else { 0 }
+      for code in shown {
+        expect given.get_or_insert(own, code) == code and state.is_own_code(code)
+        expect state.codes.at(code).seat == own
+      }
+    }
+  }
+}
