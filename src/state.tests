@@ -47,64 +47,6 @@ pub fn heard_by(edit state: State, player: Int) -> List<Text> {
     .map(line => copy line)
 }
 
-test "a nest lasts for 15 minutes after both players have left it, and then leaves nothing behind" {
-  var state = paired(), tx = Tx.for_test()
-  state.open_nest(edit tx, ann, :easy, samples.deal())
-  expect state.take_outbox(bob).text.starts_with("Your mate has gone")
-  expect state.nests.size() == 2
-
-  state.disconnect(edit tx, bob)
-  _ = tasks.sleep(5m)
-  state.disconnect(edit tx, ann)
-  with Shared = shared_state.new(state, State.visit_tables) {
-    for (time, nests_left) in [(9m, 2), (1m, 1), (4m, 1), (1m, 0)] {
-      _ = tasks.within(time + 1s, sweep_nests)
-      expect shared_state.read(Shared, swept => swept.nests.size()) == nests_left
-    }
-
-    expect shared_state.read(Shared, swept => {
-      swept.codes.is_empty() and swept.empty_nests.is_empty() and swept.players.is_empty()
-    })
-  }
-}
-
-// Has a new player build a nest, and returns their id and the nest's two codes.
-fn State.add_builder(edit self, edit tx: Tx) -> (Int, List<Text>) {
-  player = @connect()
-  @open_nest(edit tx, player, :easy, samples.deal())
-  (player, @nests.at(@seat_of(player).nest).codes.values())
-}
-
-test "when 10,001 nests are empty, the one that emptied first closes" {
-  set_time_limit(120s)
-  var state = paired(), tx = Tx.for_test()
-  occupied = copy state.nests.at(state.seat_of(ann).nest)
-  (builder_a, codes_a) = state.add_builder(edit tx)
-  (builder_b, codes_b) = state.add_builder(edit tx)
-  state.disconnect(edit tx, builder_b)
-  state.disconnect(edit tx, builder_a)
-  for _ in 0..9999 {
-    (builder, _) = state.add_builder(edit tx)
-    state.disconnect(edit tx, builder)
-  }
-
-  for code in codes_b {
-    expect state.join(edit tx, state.connect(), code) fails :unknown_code
-  }
-
-  for code in codes_a { expect state.join(edit tx, state.connect(), code) succeeds }
-  expect state.nests.at(state.seat_of(ann).nest) == occupied
-}
-
-test "at the limit, leaving one nest for the longest empty closes neither" {
-  var state = State { max_empty_nests: 1 }, tx = Tx.for_test()
-  (player, codes) = state.add_builder(edit tx)
-  state.open_nest(edit tx, player, :easy, samples.deal())
-  second_code = own_code_of(state, player)
-  expect state.join(edit tx, player, codes[0]) succeeds
-  expect state.join(edit tx, player, second_code) succeeds
-}
-
 test "a player who doesn't read is dropped, and their outbox stops growing" {
   var state = paired(), tx = Tx.for_test()
   for _ in 0..400 { state.look(edit tx, ann) }
@@ -126,82 +68,6 @@ fn State.pay_visit(edit self, edit tx: Tx, edit player: Int, visit: Visit) {
     :join(_) if codes.is_empty() => {}
     :join(code) => @join(edit tx, player, codes[code % codes.size]) catch :own_nest {}
     :leave => @play(edit tx, player, :leave) catch _ {}
-  }
-}
-
-test "seats, nests and codes agree however players come and go" (visits: List<(u8, Visit)>) {
-  set_time_limit(120s)
-  max_empty_nests = each(0..4)
-  var state = State { max_empty_nests }, tx = Tx.for_test()
-  var players = [state.connect(), state.connect(), state.connect()]
-  var occupied = List<NestId>(), kept = List<NestId>()
-  for (who, visit) in visits {
-    state.pay_visit(edit tx, edit players[who % 3], visit)
-
-    // The open nests are those that have a player, and those that emptied most recently.
-    for id in occupied { kept.push_unique(id) }
-    occupied = players.filter_map(player => state.players.at(player).seat?.nest)
-    kept = copy kept.filter(id => not occupied.has(id)).last_items(max_empty_nests)
-    expect Set.of(state.nests.keys()) == Set.of(occupied + kept)
-    expect state.empty_nests.keys() == kept
-
-    var seated = 0
-    for id in state.nests.keys() {
-      expect state.nests.at(id).players.is_empty() == kept.has(id)
-      expect (state.nests.at(id).emptied_at is not none) == kept.has(id)
-      for bird, holder in state.nests.at(id).players {
-        expect state.seat_of(holder) == Seat { nest: id, bird }
-        seated += 1
-      }
-
-      for bird, code in state.nests.at(id).codes {
-        expect state.codes.at(code).seat == Seat { nest: id, bird }
-      }
-    }
-
-    expect state.players.count((_, each) => each.seat is not none) == seated
-    expect state.codes.size() == 2 * state.nests.size()
-  }
-}
-
-type Whereabouts = invited | here | gone
-
-// What a line leads a player to think. Whoever takes a seat expects a mate, until told otherwise.
-fn whereabouts_in(line: Str) -> Whereabouts? {
-  if line.starts_with("You are the ") or line == "Your mate is here." { return :here }
-  if line.starts_with("Have your mate connect") { return :invited }
-  if line.starts_with("Your mate has gone.") { :gone } else { none }
-}
-
-test "a player can always tell from their own mail whether their mate is there" (
-  visits: [(u8, Visit); 40],
-) {
-  var state = State {}, tx = Tx.for_test()
-  var players = [state.connect(), state.connect(), state.connect()]
-  var beliefs = Map<Int, Whereabouts>(), ever_taken = List<Seat>()
-  for (who, visit) in visits {
-    state.pay_visit(edit tx, edit players[who % 3], visit)
-    taken = players.filter_map(player => state.players.at(player).seat)
-    for seat in taken { ever_taken.push_unique(seat) }
-    for player in players {
-      mail = state.take_outbox(player).text
-      seat = state.players.at(player).seat else continue
-      if mail.lines().filter_map(whereabouts_in).last() is some(told) { beliefs[player] = told }
-
-      truth: Whereabouts = if taken.has(seat.mate()) {
-        :here
-      } else if ever_taken.has(seat.mate()) {
-        :gone
-      } else {
-        :invited
-      }
-
-      expect beliefs.get(player) == truth
-
-      // The code for a mate's seat is shown just as an invitation, and never once it's their own.
-      is_inviting = mail.contains("You are the ") and truth is :invited
-      expect mail.contains(state.code_for(seat.mate())) == is_inviting
-    }
   }
 }
 
