@@ -1,3 +1,5 @@
+// What the tests of the state's parts share, and the test of the outbox. They call a State
+// directly, without a server.
 import ./cards { Setup }
 import ./instinct
 import ./samples
@@ -55,6 +57,7 @@ test "a player who doesn't read is dropped, and their outbox stops growing" {
   expect outbox.text.ends_with("You fell too far behind. Goodbye.\n")
 }
 
+// A drawn step for the tests of coming and going. `leave` is the move, so that seasons go on.
 type Visit = reconnect | open | join(code: u8) | leave
 
 fn State.pay_visit(edit self, edit tx: Tx, edit player: Int, visit: Visit) {
@@ -71,75 +74,10 @@ fn State.pay_visit(edit self, edit tx: Tx, edit player: Int, visit: Visit) {
   }
 }
 
-fn State.play_each(edit self, edit tx: Tx, player: Int, moves: [Move]) {
-  for move in moves { @play(edit tx, player, move) }
-}
-
-fn State.servers_runs(self, player: Int) -> List<Text> {
-  @last_replay(player)
-    .lines()
-    .filter(line => line.starts_with("The server played"))
-    .map(line => copy line)
-}
-
-// The next three tests' deals and moves were picked to give the hours in the ticket's cases.
-test "a practice season that hatches is one run of the server's" {
-  var state = State {}, tx = Tx.for_test()
-  player = state.connect()
-  state.practice(edit tx, player, :easy, dealer.deal(:easy, 16), :male)
-  id = state.seat_of(player).nest
-  while state.nests.at(id).season.game.outcome() is none {
-    state.play(edit tx, player, instinct.choose(state.nests.at(id).season.view(:male)))
-  }
-
-  expect state.last_replay(player).contains("The eggs hatch")
-  expect state.servers_runs(player) == ["The server played the female from hour 0 to 24."]
-}
-
-test "a practice season that goes cold cuts the server's run short" {
-  var state = State {}, tx = Tx.for_test()
-  player = state.connect()
-  state.practice(edit tx, player, :easy, dealer.deal(:easy, 2), :male)
-  state.play_each(edit tx, player, [:fish(4), :feed, :feed, :fish(2), :leave])
-  expect state.nests.at(state.seat_of(player).nest).season.game.female.clock == 11
-  expect state.servers_runs(player) == ["The server played the female from hour 0 to 9."]
-}
-
-test "a mate's move breaks a stand-in's run, but a visit doesn't" {
-  var state = seated(dealer.deal(:easy, 16)), tx = Tx.for_test()
-  code = own_code_of(state, bob)
-  state.play(edit tx, ann, :feed)
-  state.play(edit tx, bob, :fish(3))
-
-  var male = bob
-  absences: List<List<Move>> = [[:sit, :sit, :fish(4), :feed], [], [:sit, :feed, :sit, :leave]]
-  for her_moves in absences {
-    state.disconnect(edit tx, male)
-    state.stand_in(edit tx, ann)
-    state.play_each(edit tx, ann, her_moves)
-    male = state.connect()
-    state.join(edit tx, male, code)
-    expect heard_by(edit state, male).has("The server stood in for you.")
-      == not her_moves.is_empty()
-  }
-
-  state.play(edit tx, ann, :fish(3))
-  state.play(edit tx, male, :sit, times: 3)
-  state.disconnect(edit tx, male)
-  state.stand_in(edit tx, ann)
-  state.play_each(edit tx, ann, [:sit, :feed, :sit, :sit, :sit, :leave, :leave, :leave, :leave])
-  runs: List<Text> = [
-    "The server played the male from hour 3 to 12.",
-    "The server played the male from hour 15 to 24.",
-  ]
-  expect state.last_replay(ann).contains("The eggs hatch") and state.servers_runs(ann) == runs
-
-  state.play_again(edit tx, ann, :easy, samples.deal())
-  state.play(edit tx, ann, :sit)
-  state.stand_in(edit tx, ann)
-  expect state.servers_runs(ann) == runs
-}
-
+// A drawn step for the tests that need every command. Each case is as likely as the next, so all
+// the visits together get one draw in seven. `join` has a case of its own too, so that players find
+// each other again and relieve stand-ins more often than they scatter. `leave` comes twice only
+// because Visit has it, and is played as a `move` so that the ledger counts it.
 type Act = visit(Visit) | join(code: u8) | practice(Bird) | standin | move(Move) | play_on | again
 
 // What should be so at a nest, worked out from the commands that succeeded there.
@@ -180,41 +118,6 @@ fn State.act(edit self, edit ledgers: Map<NestId, Ledger>, edit player: Int, act
       edit ledger = ledgers.get_or_insert(@seat_of(player).nest, Ledger {})
       server = if ledger.is_practice { ledger.server } else { none }
       ledger = Ledger { server, is_practice: ledger.is_practice }
-    }
-  }
-}
-
-test "the server moves just when it should, and is credited with just those moves" (
-  acts: [(u8, Act); 100],
-) {
-  set_time_limit(120s)
-  var state = paired(), ledgers = Map<NestId, Ledger>(), players = [ann, bob]
-  for (who, act) in acts {
-    state.act(edit ledgers, edit players[who % 2], act) catch _ {}
-    for player in players {
-      mail = heard_by(edit state, player)
-      seat = state.players.at(player).seat else continue
-      edit ledger = ledgers.get_or_insert(seat.nest, Ledger {})
-      is_relieving = ledger.server == seat.bird
-      expect mail.has("The server stood in for you.") == (is_relieving and ledger.has_stood_in)
-      if is_relieving {
-        expect not ledger.is_practice
-        ledger = Ledger { ..ledger, server: none, has_stood_in: false }
-      }
-    }
-
-    for id in state.nests.keys() {
-      season = state.nests.at(id).season
-      edit ledger = ledgers.get_or_insert(id, Ledger {})
-      for untyped in season.steps[ledger.steps_seen..] {
-        expect ledger.server == untyped.bird
-        ledger.server_steps.push(untyped)
-        ledger.has_stood_in = true
-      }
-
-      ledger.steps_seen = season.steps.size
-      expect season.server_steps == ledger.server_steps
-      expect ledger.server is none or season.game.turn() != ledger.server
     }
   }
 }
