@@ -74,10 +74,9 @@ fn State.pay_visit(edit self, edit tx: Tx, edit player: Int, visit: Visit) {
   }
 }
 
-// A drawn step for the tests that need every command. Each case is as likely as the next, so all
-// the visits together get one draw in seven. `join` has a case of its own too, so that players find
-// each other again and relieve stand-ins more often than they scatter. `leave` comes twice only
-// because Visit has it, and is played as a `move` so that the ledger counts it.
+// A drawn step for the tests that need every command. The visits share one case, so `join` has one
+// of its own too, to be drawn more often: it's what reunites a pair and ends a stand-in. `leave`
+// comes twice only because Visit has it, and is played as a `move` so that the ledger counts it.
 type Act = visit(Visit) | join(code: u8) | practice(Bird) | standin | move(Move) | play_on | again
 
 // What should be so at a nest, worked out from the commands that succeeded there.
