@@ -60,6 +60,15 @@ test "a player's own code works while a neighbor's wrong codes have spent the al
   })
 }
 
+test "only the whole of an own code is free, in either case" with scenarios {
+  with_server(() => {
+    code = own_code(send("ann", "new easy\nquit\n"))
+    expect send("guesser", wrong_code.repeat(600)).ends_with(too_many)
+    expect call_in("ann's phone", "{code.cut_last('-').0}\n") == too_many
+    expect send("ann's phone", code.upper_ascii()).starts_with("You are the female.\n")
+  })
+}
+
 test "taking a seat by its own code spends none of the allowance" with scenarios {
   with_server(() => {
     code = own_code(send("ann", "new easy\n"))

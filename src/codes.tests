@@ -22,6 +22,16 @@ test "one player builds a nest, and another joins it by its code" with scenarios
   })
 }
 
+test "a mate's own code does nothing for a player who is at that nest" with scenarios {
+  with_server(() => {
+    (_, bobs_code) = pair_up()
+    boards = [send("ann", "look\n"), send("bob", "look\n")]
+    expect send("ann", bobs_code) == "You're already at that nest.\n"
+    expect receive("bob") == ""
+    expect boards == [send("ann", "look\n"), send("bob", "look\n")]
+  })
+}
+
 test "an own code has four groups of four, and an invitation has three" with scenarios {
   with_server(() => {
     opened = send("ann", "new easy\n")

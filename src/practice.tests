@@ -1,7 +1,8 @@
 // Scenes at a nest where the server plays the other bird in every season.
 import server/scenarios
 import ./scene {
-  call_in, code_line, neglect_eggs_alone, not_a_command, send, server_playing, with_server,
+  call_in, code_line, neglect_eggs_alone, not_a_command, own_code, see_replay, send, server_playing,
+  with_server,
 }
 
 test "practice seats a female with no invitation, and the server answers her move" with scenarios {
@@ -49,5 +50,25 @@ test "a male in practice gets his board before the server opens each season" wit
       "A new hard season begins.\n{code_line(opened)}",
       36,
     )
+  })
+}
+
+test "whoever comes back to practice finds the server in its seat, and their level" with scenarios {
+  seated = "You are the female.\n{server_playing}"
+  with_server(() => {
+    code = own_code(send("ann", "practice easy\n"))
+    replay = neglect_eggs_alone("ann")
+    _ = send("ann", "quit\n")
+    expect call_in("ann's phone", code) == "{seated}{replay}"
+
+    _ = send("ann's phone", "again hard\nquit\n")
+    returned = call_in("ann's tablet", code)
+    board = send("ann's tablet", "look\n")
+    expect returned == "{seated}{see_replay}{board}" and board.contains("Hour 0 of 36.")
+
+    _ = neglect_eggs_alone("ann's tablet")
+    _ = send("ann's tablet", "quit\n")
+    _ = call_in("ann's laptop", code)
+    expect send("ann's laptop", "again\n").starts_with("A new hard season begins.\n")
   })
 }

@@ -41,8 +41,9 @@ pub const perfect: List<Move> = [
   :sit,
 ]
 
-pub fn deal() -> Deal {
-  Deal.checked(setup(), perfect) else panic("the sample doesn't win")
+// Any other start has to be one that `perfect` wins too.
+pub fn deal(start: Setup = setup()) -> Deal {
+  Deal.checked(start, perfect) else panic("the sample doesn't win")
 }
 
 // Makes each move for the bird whose turn it is.

@@ -1,4 +1,6 @@
+import ./cards { Setup, Trip }
 import ./samples { season_after }
+import ./season { Season }
 
 test "each bird sees the shared clock and its own hand" {
   season = season_after([:sit, :fish(5), :leave])
@@ -24,6 +26,14 @@ test "each bird sees the shared clock and its own hand" {
     Your trips: 3h/1 fish, 7h/3 fish.
     Waiting for your mate.
     """
+}
+
+test "a bird that has played its last trip is shown none, and is offered no fishing" {
+  hand = Hand { hunger: 2, meal: 4, trips: [Trip { hours: 2, fish: 1 }] }
+  var season = Season(samples.deal(Setup { ..samples.setup(), female: hand }))
+  season.play(:female, :fish(2))
+  season.play_up_to(:male, :sit, 2)
+  expect board(season.view(:female)).ends_with("\nYour trips: none.\nYour move: sit, feed, leave")
 }
 
 test "the news has a catch that lands while a fish is being eaten" {

@@ -121,3 +121,16 @@ test "a mate who comes back just as a stand-in is asked for has the seat either 
     expect not send("ann", "leave\n".repeat(8)).contains("Your mate will ")
   })
 }
+
+test "each bird can have a stand-in in one season" with scenarios {
+  with_server(() => {
+    opened = send("ann", "new easy\nsit\nstandin\nquit\n")
+    joined = call_in("bob", invitation(opened))
+    expect joined == "You are the male.\n{stood_in}{code_line(joined)}{gone}{send("bob", "look\n")}"
+
+    expect send("bob", "standin\n").starts_with(server_playing)
+    replay = neglect_eggs_alone("bob")
+    runs = replay.lines().filter_map(line => line.strip_prefix("The server played the "))
+    expect runs.map(run => run.cut_text(" to ").0) == ["male from hour 0", "female from hour 1"]
+  })
+}

@@ -32,8 +32,7 @@ pub fn seated(deal: Deal) -> State {
 
 // Returns a state with Ann and Bob at the start of the sample season, and nothing left to send.
 pub fn paired(setup: Setup = samples.setup()) -> State {
-  deal = Deal.checked(setup, samples.perfect) else panic("the sample schedule doesn't win")
-  var state = seated(deal)
+  var state = seated(samples.deal(setup))
   _ = state.take_outbox(ann)
   _ = state.take_outbox(bob)
   state
