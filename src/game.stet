@@ -83,6 +83,8 @@ pub fn Game.outcome(self) -> Outcome? {
   if @warmth == 0 { :cold } else if @hour == season_hours(@forecast) { :hatched } else { none }
 }
 
+pub fn Game.is_over(self) -> Bool { @outcome() is not none }
+
 // Returns the bird that moves next, or none if the season is over.
 pub fn Game.turn(self) -> Bird? {
   claim (result is none) == (@warmth == 0 or @hour == season_hours(@forecast))
@@ -92,7 +94,7 @@ pub fn Game.turn(self) -> Bird? {
   // Nobody is asked to move in the middle of a trip.
   claim if result is some(bird) { @osprey(bird).doing is none and @osprey(bird).clock == @hour }
 
-  if @outcome() is not none { return none }
+  if @is_over() { return none }
   if @female.clock <= @male.clock { :female } else { :male }
 }
 

@@ -41,7 +41,7 @@ pub fn State.play(edit self, edit tx: Tx, player: Int, move: Move, times: Int = 
 // Returns the level of the season that the player has finished.
 pub fn State.finished_level(self, player: Int) -> Level {
   nest = @nests.at(@seat_of(player).nest)
-  if nest.season.game.outcome() is none { fail Rejection.season_under_way }
+  if not nest.season.is_over() { fail Rejection.season_under_way }
   nest.level
 }
 

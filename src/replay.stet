@@ -29,7 +29,7 @@ data Run { bird: Bird, from: Int, to: Int }
 pub fn report(season: Season, prompt: Str = "Type again for another season.") -> Text? {
   claim (result is none) == (season.game.turn() is not none)
 
-  if season.game.outcome() is none { none } else { "{compare(season)}\n{prompt}" }
+  if season.is_over() { "{compare(season)}\n{prompt}" } else { none }
 }
 
 // Returns the pair's side of the replay, and then the dealer's.

@@ -180,6 +180,8 @@ pub fn Season.after(self, bird: Bird, move: Move) -> Season? {
   next
 }
 
+pub fn Season.is_over(self) -> Bool { @game.is_over() }
+
 // Whether the bird's player made a move themselves. The server's moves aren't theirs.
 pub fn Season.was_played_by(self, bird: Bird) -> Bool {
   @steps.any(step => step.bird == bird and not @server_steps.has(step))
@@ -189,7 +191,7 @@ pub fn Season.was_played_by(self, bird: Bird) -> Bool {
 // in gives way only to another that they moved in.
 pub fn Season.supersedes(self, earlier: Season?, bird: Bird) -> Bool {
   is_earlier_theirs = earlier is some(kept) and kept.was_played_by(bird)
-  @game.outcome() is not none and (@was_played_by(bird) or not is_earlier_theirs)
+  @is_over() and (@was_played_by(bird) or not is_earlier_theirs)
 }
 
 // What one bird may know now. Until the season is over, what a player is told comes from this, or
@@ -235,7 +237,7 @@ pub fn Season.log(self, reader: Bird) -> List<LogEntry> {
 // A mate's catch is a secret until it lands, or the season is over.
 fn Season.known_catch(self, reader: Bird, step: Step) -> Int? {
   :fish(hours) = step.move else return none
-  is_still_out = step.end() > @game.hour and @game.outcome() is none
+  is_still_out = step.end() > @game.hour and not @is_over()
   if step.bird != reader and is_still_out { return none }
 
   dealt = if step.bird is :female { @deal.setup.female } else { @deal.setup.male }

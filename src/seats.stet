@@ -17,7 +17,7 @@ pub fn State.join(edit self, edit tx: Tx, player: Int, code: Str) {
   if is_invitation { @give_own_code(edit tx, seat) }
   @tell_if_alone(edit tx, seat)
   nest = @nests.at(seat.nest)
-  is_under_way = nest.season.game.outcome() is none
+  is_under_way = not nest.season.is_over()
   is_server_playing = nest.is_practice() or (nest.server is not none and is_under_way)
   has_earlier_replay = nest.has_own_earlier_replay(seat.bird)
   if is_server_playing { @tell_seat(edit tx, seat, server_notice) }

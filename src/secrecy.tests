@@ -78,7 +78,7 @@ test "in either seat of a dealt season, a player is told the same whatever their
         and Game(deal.setup).osprey(made.bird).hand.trip(hours)?.fish != 4
     })
 
-    is_revealed = has_other_catch_landed or season.game.outcome() is not none
+    is_revealed = has_other_catch_landed or season.is_over()
     expect (heard_by(edit states[0], listener) != heard_by(edit states[1], listener)) == is_revealed
     if is_revealed { return }
   }

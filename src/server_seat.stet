@@ -22,7 +22,7 @@ pub fn State.practice(edit self, edit tx: Tx, player: Int, level: Level, deal: D
 pub fn State.stand_in(edit self, edit tx: Tx, player: Int) {
   seat = @seat_of(player)
   edit nest = @nests.at_to_edit(seat.nest)
-  if nest.season.game.outcome() is not none { fail Rejection.illegal(:season_over) }
+  if nest.season.is_over() { fail Rejection.illegal(:season_over) }
   if nest.players.has(seat.bird.mate()) { fail Rejection.mate_is_here }
   if nest.server is not none { fail Rejection.server_is_playing }
 

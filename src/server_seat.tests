@@ -28,7 +28,7 @@ test "a practice season that hatches is one run of the server's" {
   player = state.connect()
   state.practice(edit tx, player, :easy, dealer.deal(:easy, hatching_seed), :male)
   id = state.seat_of(player).nest
-  while state.nests.at(id).season.game.outcome() is none {
+  while not state.nests.at(id).season.is_over() {
     state.play(edit tx, player, instinct.choose(state.nests.at(id).season.view(:male)))
   }
 

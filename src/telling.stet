@@ -26,10 +26,10 @@ pub fn last_replay(season: Season, previous: Season?, bird: Bird) -> Text? {
   claim if previous?.game.outcome() is not none { result is not none }
 
   if season.supersedes(previous, bird) { return replay.report(season) }
-  prompt = if season.game.outcome() is none {
-    "Type look to see the season under way."
-  } else {
+  prompt = if season.is_over() {
     "Type look to see the latest season."
+  } else {
+    "Type look to see the season under way."
   }
 
   replay.report(try previous, prompt)
