@@ -13,6 +13,7 @@ type Nest {
   codes: Map<Bird, Text> = Map(),               // in step with State.codes, as codes.stet explains
   players: Map<Bird, Int> = Map(),
   server: ServerSeat? = none,
+  stood_in_for: Bird? = none,  // a stand-in moved it this season, and its player hasn't been told
   emptied_at: MonotonicTime? = none,  // none while anybody is at the nest
 }
   claim if @server is some(seat) { not @players.has(seat.bird) }
@@ -33,6 +34,7 @@ fn Nest.begin_season(edit self, deal: Deal) {
 
   claim @season.steps.is_empty()
 
+  @stood_in_for = none
   finished = Frozen.of(replace(edit @season, Season(deal)))
   for bird in Bird.all {
     if finished.supersedes(@previous_for(bird), bird) { @previous[bird] = finished }

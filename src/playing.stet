@@ -51,7 +51,6 @@ pub fn State.play_again(edit self, edit tx: Tx, player: Int, level: Level, deal:
   edit nest = @nests.at_to_edit(seat.nest)
   nest.level = level
   nest.begin_season(deal)
-  if not nest.is_practice() { nest.server = none }
   for listener in [seat, seat.mate()] {
     @tell_seat(edit tx, listener, "A new {level.name} season begins.")
     @show_own_code(edit tx, listener)

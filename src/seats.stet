@@ -16,12 +16,8 @@ pub fn State.join(edit self, edit tx: Tx, player: Int, code: Str) {
   @take_seat(edit tx, player, seat)
   if is_invitation { @give_own_code(edit tx, seat) }
   @tell_if_alone(edit tx, seat)
-  nest = @nests.at(seat.nest)
-  is_under_way = not nest.season.is_over()
-  is_server_playing = nest.is_practice() or (nest.server is not none and is_under_way)
-  has_earlier_replay = nest.has_own_earlier_replay(seat.bird)
-  if is_server_playing { @tell_seat(edit tx, seat, server_notice) }
-  if has_earlier_replay {
+  if @nests.at(seat.nest).server is not none { @tell_seat(edit tx, seat, server_notice) }
+  if @nests.at(seat.nest).has_own_earlier_replay(seat.bird) {
     @tell_seat(edit tx, seat, "Type replay to see your last season.")
   }
 
@@ -43,13 +39,11 @@ fn State.take_seat(edit self, edit tx: Tx, player: Int, seat: Seat) {
   }
 
   edit nest = @nests.at_to_edit(seat.nest)
-  stand_in = if nest.server?.bird == seat.bird { nest.server.take() } else { none }
+  has_server_stood_in = nest.relieve_stand_in(seat.bird)
   nest.players[seat.bird] = player
   @players.at_to_edit(player).seat = seat
   @tell(edit tx, player, "You are the {seat.bird.name}.")
-  if stand_in is some(ended) and ended.has_moved {
-    @tell(edit tx, player, "The server stood in for you.")
-  }
+  if has_server_stood_in { @tell(edit tx, player, "The server stood in for you.") }
 }
 
 // Gives up the player's seat, if they have one.

@@ -3,15 +3,27 @@ part of state
 
 const server_notice = "The server is playing your mate."
 
-// A seat that the server plays, in practice or as a stand-in. A stand-in ends with its season, but
-// this is kept until the next begins, so that whoever takes the seat can be told of its moves.
-data ServerSeat { bird: Bird, is_practice: Bool, has_moved: Bool = false }
+// A practice mate keeps its seat for good. A stand-in gives it up when a person takes it, or when
+// the season ends.
+type ServerRole = practice_mate | stand_in
 
-fn Nest.is_practice(self) -> Bool { @server is some(server) and server.is_practice }
+// A seat that the server is playing now.
+data ServerSeat { bird: Bird, role: ServerRole }
+
+fn Nest.is_practice(self) -> Bool { @server?.role == :practice_mate }
+
+// Hands a bird back to a person, which never happens in practice, since that seat has no code.
+// Returns whether a stand-in has made moves that they have yet to be told of.
+fn Nest.relieve_stand_in(edit self, bird: Bird) -> Bool {
+  if @server?.bird == bird { @server = none }
+  if @stood_in_for != bird { return false }
+  @stood_in_for = none
+  true
+}
 
 // Seats a player at a new nest, whose other seat is the server's and has no code.
 pub fn State.practice(edit self, edit tx: Tx, player: Int, level: Level, deal: Deal, bird: Bird) {
-  server = ServerSeat { bird: bird.mate(), is_practice: true }
+  server = ServerSeat { bird: bird.mate(), role: :practice_mate }
   seat = @add_nest(edit tx, player, bird, Nest { level, season: Season(deal), server })
   @tell_seat(edit tx, seat, server_notice)
   @show_season(edit tx, seat)
@@ -26,13 +38,13 @@ pub fn State.stand_in(edit self, edit tx: Tx, player: Int) {
   if nest.players.has(seat.bird.mate()) { fail Rejection.mate_is_here }
   if nest.server is not none { fail Rejection.server_is_playing }
 
-  nest.server = ServerSeat { bird: seat.bird.mate(), is_practice: false }
+  nest.server = ServerSeat { bird: seat.bird.mate(), role: :stand_in }
   @tell_seat(edit tx, seat, server_notice)
   @let_server_play(edit tx, seat.nest)
 }
 
-// Has the server move for as long as it's its turn. That happens in the change that gave it the
-// turn, so nobody can come or go in between.
+// Has the server move for as long as it's its turn, and ends a stand-in whose season is over. This
+// follows every move in the same change, so nobody can come or go in between.
 fn State.let_server_play(edit self, edit tx: Tx, id: NestId) {
   claim every other: NestId {
     is_servers_turn(self, other) == (other != id and is_servers_turn(old self, other))
@@ -65,8 +77,12 @@ fn State.let_server_play(edit self, edit tx: Tx, id: NestId) {
     }
 
     edit nest = @nests.at_to_edit(id)
-    nest.server = ServerSeat { ..server, has_moved: true }
+    if server.role is :stand_in { nest.stood_in_for = server.bird }
     news = telling.play_for_server(edit nest.season, server.bird)
     @tell_seat(edit tx, Seat { nest: id, bird: server.bird.mate() }, news)
+  }
+
+  if server.role is :stand_in and @nests.at(id).season.is_over() {
+    @nests.at_to_edit(id).server = none
   }
 }

@@ -111,6 +111,9 @@ test "the server moves just when it should, and is credited with just those move
       ledger.steps_seen = season.steps.size
       expect season.server_steps == ledger.server_steps
       expect ledger.server is none or season.game.turn() != ledger.server
+
+      is_playing = ledger.is_practice or season.game.turn() is not none
+      expect state.nests.at(id).server?.bird == if is_playing { ledger.server } else { none }
     }
   }
 }
