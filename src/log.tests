@@ -149,7 +149,7 @@ test "the log has the catch of a trip that the cold cut short, until again" {
   state.play_again(edit tx, bob, :easy, samples.deal())
   for player in [ann, bob] {
     expect state.log(player) == "No moves yet."
-    expect state.last_replay(player).contains("The eggs went cold at hour 9.")
+    expect state.replay(player).contains("The eggs went cold at hour 9.")
   }
 }
 

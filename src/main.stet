@@ -23,7 +23,7 @@ claim never uses replay.report except [
   telling.look,
   telling.play,
   telling.play_for_server,
-  telling.last_replay,
+  telling.chosen_replay,
 ]
 
 claim never uses telling.look except [state.State.show_season]
@@ -31,7 +31,7 @@ claim never uses telling.log except [state.State.log]
 claim never uses telling.play except [state.State.play]
 claim never uses telling.play_for_server except [state.State.let_server_play]
 claim never uses season.Season.play_for_server except [telling.play_for_server]
-claim never uses telling.last_replay except [state.State.last_replay]
+claim never uses telling.chosen_replay except [state.State.replay]
 
 data Options is cli.Cli {
   listen: net.Address,  // where players connect

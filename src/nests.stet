@@ -9,23 +9,14 @@ type NestId = distinct Int
 type Nest {
   level: Level,
   season: Season,
-  previous: Map<Bird, Frozen<Season>> = Map(),  // each bird's replay from before `season`
-  codes: Map<Bird, Text> = Map(),               // in step with State.codes, as codes.stet explains
+  earlier: EarlierSeasons = EarlierSeasons(),
+  codes: Map<Bird, Text> = Map(),  // in step with State.codes, as codes.stet explains
   players: Map<Bird, Int> = Map(),
   server: ServerSeat? = none,
   stood_in_for: Bird? = none,  // a stand-in moved it this season, and its player hasn't been told
   emptied_at: MonotonicTime? = none,  // none while anybody is at the nest
 }
   claim if @server is some(seat) { not @players.has(seat.bird) }
-
-fn Nest.previous_for(self, bird: Bird) -> Season? { @previous.get(bird)?.value }
-
-// Whether the last finished season that a bird's player moved in is one that `look` doesn't show.
-fn Nest.has_own_earlier_replay(self, bird: Bird) -> Bool {
-  @previous_for(bird) is some(kept)
-    and kept.was_played_by(bird)
-    and not @season.supersedes(kept, bird)
-}
 
 fn Nest.begin_season(edit self, deal: Deal) {
   claim every bird: Bird {
@@ -35,10 +26,7 @@ fn Nest.begin_season(edit self, deal: Deal) {
   claim @season.steps.is_empty()
 
   @stood_in_for = none
-  finished = Frozen.of(replace(edit @season, Season(deal)))
-  for bird in Bird.all {
-    if finished.supersedes(@previous_for(bird), bird) { @previous[bird] = finished }
-  }
+  @earlier.add(replace(edit @season, Season(deal)))
 }
 
 // Seats a player as the female of a new nest.

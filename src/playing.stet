@@ -88,7 +88,7 @@ pub fn State.log(self, player: Int) -> Text {
   telling.log(@nests.at(seat.nest).season, seat.bird)
 }
 
-pub fn State.last_replay(self, player: Int) -> Text {
+pub fn State.replay(self, player: Int) -> Text {
   // A player with a seat gets the replay of the last finished season that they moved in.
   claim if @players.get(player)?.seat is some(own)
       and @nests.get(own.nest) is some(found)
@@ -98,6 +98,5 @@ pub fn State.last_replay(self, player: Int) -> Text {
 
   seat = @seat_of(player)
   nest = @nests.at(seat.nest)
-  telling.last_replay(nest.season, nest.previous_for(seat.bird), seat.bird)
-    else fail Rejection.no_replay
+  telling.chosen_replay(nest.season, nest.earlier, seat.bird) else fail Rejection.no_replay
 }

@@ -26,10 +26,10 @@ data Side { rows: List<Cells>, end: Game }
 data Run { bird: Bird, from: Int, to: Int }
 
 // Returns none while the season is still being played.
-pub fn report(season: Season, prompt: Str = "Type again for another season.") -> Text? {
+pub fn report(season: Season, closing_line: Str) -> Text? {
   claim (result is none) == (season.game.turn() is not none)
 
-  if season.is_over() { "{compare(season)}\n{prompt}" } else { none }
+  if season.is_over() { "{compare(season)}\n{closing_line}" } else { none }
 }
 
 // Returns the pair's side of the replay, and then the dealer's.

@@ -4,13 +4,15 @@ import ./instinct
 import ./model { Model }
 import ./samples { season_after }
 
+const closing = "Type again for another season."
+
 test "nothing is revealed before the end" {
-  expect report(season_after(samples.perfect[..each(0..20)])) is none
+  expect report(season_after(samples.perfect[..each(0..20)]), closing) is none
 }
 
 test "a lost season is shown beside the winning schedule" {
   lost = season_after([:fish(2), :fish(3), :feed, :fish(7), :feed, :fish(5)])
-  expect report(lost) == """
+  expect report(lost, closing) == """
 
     The eggs went cold at hour 5. Here's how they could have hatched.
 
@@ -57,7 +59,7 @@ test "the replay ends where the pair did, and fits 80 columns" (choices: [u8; 24
   }
 
   expect play_through(samples.setup(), season.steps.map(step => step.move)).end == season.game
-  expect report(season) is some(text) and text.lines().all(line => line.size <= 80)
+  expect report(season, closing) is some(text) and text.lines().all(line => line.size <= 80)
 }
 
 // One hour of one side of a printed replay.
@@ -107,7 +109,7 @@ test "the printed replay has the pair's moves, and a schedule that wins" (level:
   set_time_limit(120s)
   season = samples.stray_from(dealer.deal(level, seed), seed)
   setup = season.deal.setup
-  text = report(season) else panic("the season is over")
+  text = report(season, closing) else panic("the season is over")
   expect text.lines().all(line => line.size <= 80)
 
   rows = text.lines().filter(line => line.has('|'))[2..]
@@ -140,7 +142,7 @@ test "the printed replay has the pair's moves, and a schedule that wins" (level:
 
 // Returns the lines between the two hands and the blank line that follows them.
 fn after_hands(season: Season) -> List<Text> {
-  text = report(season) else panic("the season is over")
+  text = report(season, closing) else panic("the season is over")
   paragraph = text.split_text("\n\n").get(1) else panic("the replay has no hands")
   paragraph.lines()[4..].map(line => copy line)
 }

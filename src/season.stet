@@ -187,13 +187,6 @@ pub fn Season.was_played_by(self, bird: Bird) -> Bool {
   @steps.any(step => step.bird == bird and not @server_steps.has(step))
 }
 
-// Whether this takes the place of an earlier season as a bird's replay. One that its player moved
-// in gives way only to another that they moved in.
-pub fn Season.supersedes(self, earlier: Season?, bird: Bird) -> Bool {
-  is_earlier_theirs = earlier is some(kept) and kept.was_played_by(bird)
-  @is_over() and (@was_played_by(bird) or not is_earlier_theirs)
-}
-
 // What one bird may know now. Until the season is over, what a player is told comes from this, or
 // from the bird's log.
 pub data View {

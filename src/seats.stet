@@ -17,7 +17,9 @@ pub fn State.join(edit self, edit tx: Tx, player: Int, code: Str) {
   if is_invitation { @give_own_code(edit tx, seat) }
   @tell_if_alone(edit tx, seat)
   if @nests.at(seat.nest).server is not none { @tell_seat(edit tx, seat, server_notice) }
-  if @nests.at(seat.nest).has_own_earlier_replay(seat.bird) {
+
+  nest = @nests.at(seat.nest)
+  if nest.earlier.has_own_replay(nest.season, seat.bird) {
     @tell_seat(edit tx, seat, "Type replay to see your last season.")
   }
 

@@ -4,6 +4,7 @@
 import ./dealer { Deal }
 import ./game { Bird, Move, Refusal, catch_of, moves_with }
 import ./instinct
+import ./replay_choice { EarlierSeasons }
 import ./season { Season, after_repeats, dealt_hand }
 import ./telling
 
@@ -52,11 +53,16 @@ pub proof fn mates_hand_is_hidden(a: Season, b: Season, bird: Bird, move: Move) 
 }
 
 // `replay` can't tell any two seasons under way apart, and never shows one.
-pub proof fn replay_hides_seasons_under_way(a: Season, b: Season, other: Season?, bird: Bird) {
+pub proof fn replay_hides_seasons_under_way(
+  a: Season,
+  b: Season,
+  earlier: EarlierSeasons,
+  bird: Bird,
+) {
   require not is_over(a) and not is_over(b)
 
-  claim telling.last_replay(a, other, bird) == telling.last_replay(b, other, bird)
-  claim telling.last_replay(a, b, bird) is none
+  claim telling.chosen_replay(a, earlier, bird) == telling.chosen_replay(b, earlier, bird)
+  claim if earlier.kept.get(bird)?.value == b { telling.chosen_replay(a, earlier, bird) is none }
 }
 
 // Nor can `log`, if the bird was dealt the same hand in both, and its mate landed the same catches.

@@ -17,7 +17,7 @@ fn State.play_each(edit self, edit tx: Tx, player: Int, moves: [Move]) {
 }
 
 fn State.servers_runs(self, player: Int) -> List<Text> {
-  @last_replay(player)
+  @replay(player)
     .lines()
     .filter(line => line.starts_with("The server played"))
     .map(line => copy line)
@@ -32,7 +32,7 @@ test "a practice season that hatches is one run of the server's" {
     state.play(edit tx, player, instinct.choose(state.nests.at(id).season.view(:male)))
   }
 
-  expect state.last_replay(player).contains("The eggs hatch")
+  expect state.replay(player).contains("The eggs hatch")
   expect state.servers_runs(player) == ["The server played the female from hour 0 to 24."]
 }
 
@@ -72,7 +72,7 @@ test "a mate's move breaks a stand-in's run, but a visit doesn't" {
     "The server played the male from hour 3 to 12.",
     "The server played the male from hour 15 to 24.",
   ]
-  expect state.last_replay(ann).contains("The eggs hatch") and state.servers_runs(ann) == runs
+  expect state.replay(ann).contains("The eggs hatch") and state.servers_runs(ann) == runs
 
   state.play_again(edit tx, ann, :easy, samples.deal())
   state.play(edit tx, ann, :sit)

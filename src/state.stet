@@ -9,6 +9,7 @@ import ./dealer { Deal, Level }
 import ./game { Bird, Move }
 import ./rejection { Rejection }
 import ./replay
+import ./replay_choice { EarlierSeasons }
 import ./season { Season }
 import ./telling
 

@@ -8,7 +8,7 @@ spec fn keeps_seasons(before: State, after: State) -> Bool {
     if after.nests.get(id) is some(nest) {
       before.nests.get(id) is some(was)
         and nest.season == was.season
-        and nest.previous == was.previous
+        and nest.earlier == was.earlier
         and (nest.server is none or nest.server == was.server)
     }
   }
@@ -19,7 +19,7 @@ spec fn keeps_finished_seasons(before: State, after: State) -> Bool {
   every id: NestId {
     if after.nests.get(id) is some(nest) {
       before.nests.get(id) is some(was)
-        and nest.previous == was.previous
+        and nest.earlier == was.earlier
         and (nest.season == was.season or was.season.game.turn() is not none)
     }
   }
@@ -34,7 +34,7 @@ spec fn is_own_finished(season: Season, bird: Bird) -> Bool {
 // The last finished season that a bird's player moved in, of those that a nest has.
 spec fn own_last_season(nest: Nest, bird: Bird) -> Season? {
   if is_own_finished(nest.season, bird) { return nest.season }
-  kept = try nest.previous.get(bird)
+  kept = try nest.earlier.kept.get(bird)
   if is_own_finished(kept.value, bird) { kept.value } else { none }
 }
 

@@ -102,7 +102,7 @@ fn run_command(player: Int, parsed: Command) {
     }
     :look => shared_state.change(Shared, (state, tx) => state.look(edit tx, player))
     :log => tell(player, shared_state.read(Shared, state => state.log(player)))
-    :replay => tell(player, shared_state.read(Shared, state => state.last_replay(player)))
+    :replay => tell(player, shared_state.read(Shared, state => state.replay(player)))
     :rules => tell(player, command.rules)
     :help => tell(player, command.help)
     :quit => shared_state.change(Shared, (state, tx) => state.dismiss(edit tx, player, "Goodbye."))

@@ -2,6 +2,7 @@
 // nothing of a mate's hand, so the server shows a season only through them.
 import ./game { Bird, Move }
 import ./replay
+import ./replay_choice { EarlierSeasons, Standing }
 import ./screen
 import ./season { Season }
 
@@ -13,26 +14,20 @@ pub fn News.to(self, bird: Bird) -> Str {
 
 // Returns the bird's board, or the replay if the season is over.
 pub fn look(season: Season, bird: Bird) -> Text {
-  replay.report(season) else screen.board(season.view(bird))
+  replay.report(season, Standing.latest.closing_line) else screen.board(season.view(bird))
 }
 
-// Returns a bird's replay, which is of the latest season or of the earlier one that's kept for it.
-pub fn last_replay(season: Season, previous: Season?, bird: Bird) -> Text? {
-  claim if season.game.outcome() is not none
-      and (season.was_played_by(bird) or previous?.was_played_by(bird) != true) {
-    result == look(season, bird)
+// Returns what `replay` shows a bird, which is none if no season has finished at its nest.
+pub fn chosen_replay(latest: Season, earlier: EarlierSeasons, bird: Bird) -> Text? {
+  claim if latest.game.outcome() is not none
+      and (latest.was_played_by(bird) or earlier.kept.get(bird)?.was_played_by(bird) != true) {
+    result == look(latest, bird)
   }
 
-  claim if previous?.game.outcome() is not none { result is not none }
+  claim if earlier.kept.get(bird)?.game.outcome() is not none { result is not none }
 
-  if season.supersedes(previous, bird) { return replay.report(season) }
-  prompt = if season.is_over() {
-    "Type look to see the latest season."
-  } else {
-    "Type look to see the season under way."
-  }
-
-  replay.report(try previous, prompt)
+  choice = try earlier.choose(latest, bird)
+  replay.report(choice.season, choice.standing.closing_line)
 }
 
 // Lists the season's moves so far, with the catches that the bird may know.
@@ -60,5 +55,9 @@ pub fn play_for_server(edit season: Season, bird: Bird) -> Text {
 }
 
 fn replay_if_over(season: Season) -> Text {
-  if replay.report(season) is some(report) { "\n{report}" } else { "" }
+  if replay.report(season, Standing.latest.closing_line) is some(report) {
+    "\n{report}"
+  } else {
+    ""
+  }
 }
