@@ -12,6 +12,10 @@ pub table Level | weather_cards: Size | trips: Size | warmth: Warmth | fish: u8 
   hard          | 6                   | 5           | 5              | 1
 }
 
+// The hunger that one fish takes off.
+pub const smallest_meal = 3
+const largest_meal = 4
+
 const weather_deck: List<Weather> = [:sun, :sun, :sun, :sun, :rain, :rain, :rain, :frost, :frost]
 
 // A season, and a schedule that wins it. Only this module can make one.
@@ -75,5 +79,5 @@ fn draw_hand(level: Level, edit rng: Rng) -> Hand {
 
   // A trip catches about a fish for each two hours.
   trips = lengths.map(hours => Trip { hours, fish: (hours + rng.below(2)) / 2 })
-  Hand { hunger: rng.between(2, 8), meal: rng.between(3, 4), trips }
+  Hand { hunger: rng.between(2, 8), meal: rng.between(smallest_meal, largest_meal), trips }
 }

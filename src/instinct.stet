@@ -3,6 +3,7 @@
 // These are rules of thumb, whose numbers were tuned by having the server play both seats. They run
 // while every other nest waits, so they mustn't grow into a search.
 import ./cards { Trip, max_hunger, season_hours, weather_at }
+import ./dealer { smallest_meal }
 import ./game { Move }
 import ./season { View, step_during }
 
@@ -67,7 +68,6 @@ fn worth(view: View, trip: Trip) -> Int {
 // Supposes that the mate began half full, and that no meal has left them fuller than that.
 fn guess_mates_hunger(view: View) -> Int {
   half_full = max_hunger / 2
-  smallest_meal = 3
   var hunger = half_full
   for step in view.steps {
     if step.bird == view.bird { continue }

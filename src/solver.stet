@@ -7,6 +7,11 @@ import ./game { Bird, Game, Move }
 
 const beam_width = 48
 
+// What `promise` takes each to be worth. A point of warmth lasts an hour at most, but counts for
+// more because it never comes back. A fish feeds a bird for about this long.
+const hours_per_warmth = 2
+const hours_per_fish = 3
+
 // A season in progress, and the moves that led to it.
 data Line { game: Game, moves: List<Move> }
 
@@ -46,7 +51,7 @@ fn most_promising(take lines: List<Line>) -> List<Line> {
 
 // Estimates the hour that the pair could last until, with extra weight on the eggs' warmth.
 fn promise(game: Game) -> Int {
-  var hours = game.hour + 2 * game.warmth, fish = game.fish
+  var hours = game.hour + hours_per_warmth * game.warmth, fish = game.fish
   for bird in Bird.all {
     osprey = game.osprey(bird)
     hours -= osprey.hand.hunger
@@ -54,5 +59,5 @@ fn promise(game: Game) -> Int {
     if osprey.doing == :sit { hours += 1 }
   }
 
-  hours + 3 * fish
+  hours + hours_per_fish * fish
 }
