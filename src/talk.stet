@@ -79,33 +79,36 @@ fn is_counted(parsed: Command) -> Bool {
   }
 }
 
+// Each command is one change. A change can't wait, so any season that it needs is dealt first.
 fn run_command(player: Int, parsed: Command) {
+  dealt = level_to_deal(player, parsed).map(level => (level, deal_season(level)))
+  shared_state.change(Shared, (state, tx) => match (parsed, dealt) {
+    (:new(_), some((level, deal))) => state.open_nest(edit tx, player, level, deal)
+    (:practice(_, bird), some((level, deal))) => state.practice(edit tx, player, level, deal, bird)
+    (:again(_), some((level, deal))) => state.play_again(edit tx, player, level, deal)
+    (:new(_) | :practice(_, _) | :again(_), none) => panic("these commands are dealt a season")
+    (:join(code), _) => state.join(edit tx, player, code)
+    (:standin, _) => state.stand_in(edit tx, player)
+    (:play(move, times), _) => state.play(edit tx, player, move, times)
+    (:look, _) => state.look(edit tx, player)
+    (:log, _) => state.tell(edit tx, player, state.log(player))
+    (:replay, _) => state.tell(edit tx, player, state.replay(player))
+    (:rules, _) => state.tell(edit tx, player, command.rules)
+    (:help, _) => state.tell(edit tx, player, command.help)
+    (:quit, _) => state.dismiss(edit tx, player, "Goodbye.")
+  })
+}
+
+// Returns the level of the season that a command begins, if it begins one.
+fn level_to_deal(player: Int, parsed: Command) -> Level? {
   match parsed {
-    :new(level) => {
-      deal = deal_season(level)
-      shared_state.change(Shared, (state, tx) => state.open_nest(edit tx, player, level, deal))
-    }
-    :practice(level, bird) => {
-      deal = deal_season(level)
-      shared_state.change(Shared, (state, tx) => state.practice(edit tx, player, level, deal, bird))
-    }
-    :join(code) => shared_state.change(Shared, (state, tx) => state.join(edit tx, player, code))
-    :standin => shared_state.change(Shared, (state, tx) => state.stand_in(edit tx, player))
-    :play(move, times) => {
-      shared_state.change(Shared, (state, tx) => state.play(edit tx, player, move, times))
-    }
+    :new(level) | :practice(level, _) => level
     :again(chosen) => {
+      // This also refuses an `again` in mid-season, before it has cost a search.
       last_level = shared_state.read(Shared, state => state.finished_level(player))
-      level = chosen else last_level
-      deal = deal_season(level)
-      shared_state.change(Shared, (state, tx) => state.play_again(edit tx, player, level, deal))
+      chosen else last_level
     }
-    :look => shared_state.change(Shared, (state, tx) => state.look(edit tx, player))
-    :log => tell(player, shared_state.read(Shared, state => state.log(player)))
-    :replay => tell(player, shared_state.read(Shared, state => state.replay(player)))
-    :rules => tell(player, command.rules)
-    :help => tell(player, command.help)
-    :quit => shared_state.change(Shared, (state, tx) => state.dismiss(edit tx, player, "Goodbye."))
+    :join(_) | :standin | :play(_, _) | :look | :log | :replay | :rules | :help | :quit => none
   }
 }
 
