@@ -2,14 +2,14 @@
 import clock { random_id }
 import cores
 import net
-import shared_state
+import shared_state { Tx }
 import tasks
 import server/listener
 import server/rate
 import ./command { Command }
 import ./dealer { Deal, Level }
 import ./rejection { Rejection, explain }
-import ./state { Shared }
+import ./state { Shared, State }
 
 const max_line_size = 256
 const greeting = """
@@ -31,21 +31,21 @@ pub const options: listener.Options = listener.Options {
 // However the connection ends, even in a panic, dropping this removes its player.
 unique type Presence { player: Int } cleanup disconnect(player)
 
-fn disconnect(player: Int) {
-  shared_state.change(Shared, (state, tx) => state.disconnect(edit tx, player))
+fn change<R: Owned, E>(apply: fn(edit State, edit Tx) -> R fails E) -> R {
+  shared_state.change(Shared, (state, tx) => apply(edit state, edit tx))
 }
 
-fn tell(player: Int, lines: Str) {
-  shared_state.change(Shared, (state, tx) => state.tell(edit tx, player, lines))
-}
+fn disconnect(player: Int) { change((state, tx) => state.disconnect(edit tx, player)) }
+
+fn tell(player: Int, lines: Str) { change((state, tx) => state.tell(edit tx, player, lines)) }
 
 pub fn handle_connection(edit connection: listener.Connection) {
-  player = shared_state.change(Shared, (state, _) => state.connect())
+  player = change((state, _) => state.connect())
   presence = Presence { player }
   address_key = "{connection.source()}"
   tell(player, greeting)
   loop {
-    outbox = shared_state.change(Shared, (state, _) => state.take_outbox(presence.player))
+    outbox = change((state, _) => state.take_outbox(presence.player))
     connection.send(outbox.text)
     if outbox.is_last { return }
 
@@ -79,36 +79,32 @@ fn is_counted(parsed: Command) -> Bool {
   }
 }
 
-// Each command is one change. A change can't wait, so any season that it needs is dealt first.
+// A change can't wait, so a command that begins a season has it dealt first.
 fn run_command(player: Int, parsed: Command) {
-  dealt = level_to_deal(player, parsed).map(level => (level, deal_season(level)))
-  shared_state.change(Shared, (state, tx) => match (parsed, dealt) {
-    (:new(_), some((level, deal))) => state.open_nest(edit tx, player, level, deal)
-    (:practice(_, bird), some((level, deal))) => state.practice(edit tx, player, level, deal, bird)
-    (:again(_), some((level, deal))) => state.play_again(edit tx, player, level, deal)
-    (:new(_) | :practice(_, _) | :again(_), none) => panic("these commands are dealt a season")
-    (:join(code), _) => state.join(edit tx, player, code)
-    (:standin, _) => state.stand_in(edit tx, player)
-    (:play(move, times), _) => state.play(edit tx, player, move, times)
-    (:look, _) => state.look(edit tx, player)
-    (:log, _) => state.tell(edit tx, player, state.log(player))
-    (:replay, _) => state.tell(edit tx, player, state.replay(player))
-    (:rules, _) => state.tell(edit tx, player, command.rules)
-    (:help, _) => state.tell(edit tx, player, command.help)
-    (:quit, _) => state.dismiss(edit tx, player, "Goodbye.")
-  })
-}
-
-// Returns the level of the season that a command begins, if it begins one.
-fn level_to_deal(player: Int, parsed: Command) -> Level? {
   match parsed {
-    :new(level) | :practice(level, _) => level
-    :again(chosen) => {
-      // This also refuses an `again` in mid-season, before it has cost a search.
-      last_level = shared_state.read(Shared, state => state.finished_level(player))
-      chosen else last_level
+    :new(level) => {
+      deal = deal_season(level)
+      change((state, tx) => state.open_nest(edit tx, player, level, deal))
     }
-    :join(_) | :standin | :play(_, _) | :look | :log | :replay | :rules | :help | :quit => none
+    :practice(level, bird) => {
+      deal = deal_season(level)
+      change((state, tx) => state.practice(edit tx, player, level, deal, bird))
+    }
+    :again(chosen) => {
+      last_level = shared_state.read(Shared, state => state.finished_level(player))
+      level = chosen else last_level
+      deal = deal_season(level)
+      change((state, tx) => state.play_again(edit tx, player, level, deal))
+    }
+    :join(code) => change((state, tx) => state.join(edit tx, player, code))
+    :standin => change((state, tx) => state.stand_in(edit tx, player))
+    :play(move, times) => change((state, tx) => state.play(edit tx, player, move, times))
+    :look => change((state, tx) => state.look(edit tx, player))
+    :log => tell(player, shared_state.read(Shared, state => state.log(player)))
+    :replay => tell(player, shared_state.read(Shared, state => state.replay(player)))
+    :rules => tell(player, command.rules)
+    :help => tell(player, command.help)
+    :quit => change((state, tx) => state.dismiss(edit tx, player, "Goodbye."))
   }
 }
 
