@@ -25,7 +25,6 @@
 ### Deals and moves
 - An easy season has 24 hours, 8 warmth, 2 fish in the nest and 4 trips in each hand. A normal one has 30, 7, 1 and 4, and a hard one 36, 5, 1 and 5.
 - A bird starts with hunger from 2 to 8. Its trips take 2 to 7 hours, no two the same, and catch about a fish for each two hours. Trips of 2, 4 and 6 hours always catch 1, 2 and 3 fish, and only odd lengths vary.
-- A season is a row of weather cards that both players see.
 - No season is dealt that could be won without fishing.
 - The server's schedule wins, but may not be the warmest, so a pair can beat it.
 - Sitting doesn't warm the eggs up again. The warmth that's left is the pair's score, and the season is lost as soon as it reaches 0, even in the last hour.
@@ -35,7 +34,7 @@
 - After a season, `look` shows the replay again. `again` keeps the level unless it names one.
 
 ### Seats and codes
-- Whoever builds a nest by `new` is the female, and may make her first move before her mate joins. If she comes back before anyone has joined, she's shown the invitation again.
+- A builder who comes back before anyone has joined her is shown the invitation again.
 - An invitation has 12 characters, and works once. An own code has 16, in four groups of four, and never changes.
 - An own code takes its seat even from a connection that's still open.
 - When `again` starts a season, a player's own code comes straight after "A new … season begins."
