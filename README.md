@@ -104,7 +104,7 @@ Your own code brings you back to your seat. Copy it when you're given it, becaus
 ## What's proved and what's tested
 
 `stet prove --thorough` proves these things, for every season and move:
-- Only the earliest bird can move, and it always has a move. Each move is allowed and takes effect as the rules say, and a refused one changes nothing. The eggs lose just the chill of the hours when nobody sits.
+- Only the earliest bird can move, with a tie going to the female, and it always has a move. A move is allowed just when the rules say and does what the table says, and a refused one changes nothing. The eggs lose just the chill of the hours when nobody sits.
 - No season is dealt unless its winning schedule hatches the eggs, which the server checks on every deal by playing it through.
 - The log and the replay are made from a true record of the moves.
 - Until a season is over, your board, your log, a refusal and the news of a move don't depend on your mate's hunger, meal, unplayed cards or a catch that hasn't landed. `replay` tells you nothing about a season under way.
